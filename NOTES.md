@@ -1,0 +1,15 @@
+# Notes
+
+## Open questions about the spec
+- **Is the limit on all the states, or on the widest layer?** It's on the states of all layers added up, since that's what sets the time and the memory of decoding. For the same reason, a "narrower" bit order is one with fewer states in all.
+- **Does "any block code" include codes over larger alphabets?** The spec speaks of bits and of a parity-check matrix, so codes are binary and linear.
+- **Are confidences floats?** They're integers, because a sum of floats rounds, and then the best word isn't always the one that's found.
+
+## Rules that must always hold
+1. Every codeword has exactly one path through the trellis, and no other word has any.
+2. No codeword scores higher than the decoded word, and no other codeword scores higher than the runner-up.
+3. Confidences go in and words come out in my own bit order, whatever order the trellis uses.
+4. A code that needs more states than my limit is refused before memory is set aside for them, and any other code is accepted.
+5. The memory that I'm told of before building is the memory that's used.
+6. The counts by weight are exact, however large they get.
+7. No trellis in the same bit order has fewer states, and trying other orders never leaves me with more states than my own order has.
