@@ -1,0 +1,63 @@
+// A parity-check matrix in minimal-span form, which is the form that a minimal trellis is read
+// from.
+//
+// A check is a row of the matrix. It opens at the first of its bits and closes at the last. In this
+// form, no two checks open at the same position and no two close at the same position. That makes
+// them independent, and leaves as few as possible open between any two positions.
+
+import bitset { BitSet }
+
+pub type Check {
+  pub readonly bits: BitSet,
+  pub readonly opens_at: Size,
+  pub readonly closes_at: Size,
+}
+
+// One position of the word, with the indexes of the checks that open and close there.
+pub data Column { bit: Size, opener: Size? = none, closer: Size? = none }
+
+pub type Checks { pub readonly rows: List<Check>, pub readonly columns: List<Column> }
+
+// Adds rows to each other until they're in minimal-span form, and drops those that cancel out.
+pub fn reduce(length: Size, take rows: List<BitSet>) -> Checks {
+  var columns = List.filled_by(length, bit => Column { bit })
+  var checks = List<Check>()
+  for row in take rows {
+    var bits = row
+    while bits.first_from(0) is some(first) {
+      if columns[first].opener is some(other) {
+        bits.toggle_all(checks[other].bits)
+      } else {
+        columns[first].opener = checks.size
+        checks.push(Check { bits, opens_at: first, closes_at: first })
+        break
+      }
+    }
+  }
+
+  // Adding a check that opens later doesn't move where this one opens, so go from the end.
+  for position in reverse 0..length {
+    index = columns[position].opener else continue
+    loop {
+      last = checks[index].bits.last() else panic("independent checks can't cancel out")
+      if columns[last].closer is some(other) {
+        add_check(edit checks, other, index)
+      } else {
+        columns[last].closer = index
+        checks[index].closes_at = last
+        break
+      }
+    }
+  }
+
+  Checks { rows: checks, columns }
+}
+
+fn add_check(edit checks: [Check], from: Size, to: Size) {
+  checks.edit_two(from, to, (edit source, edit target) => target.bits.toggle_all(source.bits))
+}
+
+// Whether a word with ones at just these bits has an even number of them in every check.
+pub fn Checks.are_met_by(self, ones: BitSet) -> Bool {
+  @rows.all(check => check.bits.count_shared(ones) % 2 == 0)
+}

@@ -1,0 +1,30 @@
+import trellis { Code }
+import ./model
+
+test "a code has just the words that meet every check" (seed: Int) {
+  matrix = model.small_matrix(seed)
+  code = Code.new(matrix)
+  codewords = model.codewords(matrix)
+  expect code.length() == matrix[0].size
+  expect 1 << code.dimension() == codewords.size
+  expect model.all_words(code.length()).filter(word => code.has(word)) == codewords
+}
+
+test "text can have spaces, blank lines and rows that repeat others" {
+  code = Code.parse("1 1 0\r\n\n\t011\n101\n")
+  expect code.length() == 3 and code.dimension() == 1
+  expect code.has([1, 1, 1]) and not code.has([1, 1, 0])
+}
+
+test "a list of the wrong length, or with other numbers, isn't a codeword" {
+  code = Code.parse("110")
+  expect not code.has([0, 0]) and not code.has([0, 0, 0, 0]) and not code.has([0, 0, 2])
+}
+
+test "a bad matrix is refused, with the place that's wrong" {
+  expect Code.parse(" \n") fails :empty
+  expect Code.new([[]]) fails :empty
+  expect Code.parse("101\n\n10") fails :uneven_row(2)
+  expect Code.parse("101\n1 x 1") fails :not_a_bit(2, 2)
+  expect Code.new([[0, 1, 2]]) fails :not_a_bit(1, 3)
+}

@@ -1,0 +1,36 @@
+// A plain version of the package, which tries every word. It shares no code with the real one.
+
+import random
+
+pub type Matrix = List<List<u8>>
+
+pub fn all_words(length: Size) -> List<List<u8>> {
+  List.filled_by(1 << length, number => List.filled_by(length, at => u8((number >> at) & 1)))
+}
+
+pub fn is_codeword(matrix: Matrix, word: [u8]) -> Bool {
+  for row in matrix {
+    var parity: u8 = 0
+    for at, bit in word { parity ^= row[at] & bit }
+    if parity != 0 { return false }
+  }
+
+  true
+}
+
+pub fn codewords(matrix: Matrix) -> List<List<u8>> {
+  all_words(matrix[0].size).filter(word => is_codeword(matrix, word))
+}
+
+// Sparse matrices have empty rows and columns, checks on one bit and repeated rows. Dense ones have
+// wide trellises.
+pub fn small_matrix(seed: Int) -> Matrix {
+  var rng = random.new(seed)
+  length = rng.between(1, 11)
+  density = [0.15, 0.3, 0.5, 0.5, 0.8][rng.below(5)]
+  random_matrix(edit rng, rng.between(1, length / 2 + 3), length, density)
+}
+
+pub fn random_matrix(edit rng: random.Rng, height: Size, length: Size, density: F64) -> Matrix {
+  List.filled_by(height, _ => List.filled_by(length, _ => u8(Int(rng.chance(density)))))
+}
