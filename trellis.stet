@@ -4,8 +4,10 @@
 
 pub module
 
+import big { Nat }
 import bitset { BitSet }
 import ./internal/checks { Checks }
+import ./internal/sizes
 
 // The words that meet every check of a parity-check matrix.
 pub type Code { checks: Checks }
@@ -69,4 +71,39 @@ fn ones_of(word: [u8]) -> BitSet {
   }
 
   ones
+}
+
+pub type StateLimit = sizes.StateLimit
+
+pub data Options {
+  // The most states that the trellis may have, in all of its layers together.
+  max_states: StateLimit = 1 << 22,
+}
+
+pub data TooManyStates { needed: Nat, max_states: StateLimit }
+
+TooManyStates is Shown {
+  fn text(self) -> Text {
+    "the trellis needs {@needed} states, but max_states is {@max_states}"
+  }
+}
+
+// A trellis that has been measured and found to be within the limit, but hasn't been built.
+pub type Plan {
+  checks: Checks,
+  // Layer i has 2 to the power widths[i] states. There's one more layer than there are bits.
+  pub readonly widths: List<Size>,
+  pub readonly states: Size,
+}
+  claim @states == sizes.states_in(@widths)
+
+// Measures the code's trellis. The memory that this takes depends only on the size of the matrix.
+pub fn Code.plan(self, options: Options = Options {}) -> Plan fails TooManyStates {
+  claim if succeeds { result.states <= options.max_states }
+
+  widths = @checks.widths()
+  states = sizes.states_within(widths, options.max_states)
+    else fail TooManyStates { needed: sizes.count_states(widths), max_states: options.max_states }
+
+  Plan { checks: @checks, widths, states }
 }

@@ -61,3 +61,14 @@ fn add_check(edit checks: [Check], from: Size, to: Size) {
 pub fn Checks.are_met_by(self, ones: BitSet) -> Bool {
   @rows.all(check => check.bits.count_shared(ones) % 2 == 0)
 }
+
+// How many more checks are open after this position than before it.
+pub fn Column.growth(self) -> Int { Int(@opener is not none) - Int(@closer is not none) }
+
+// The number of checks that are open in each layer. Layer i lies just before position i, and
+// there's one more after the last position.
+pub fn Checks.widths(self) -> List<Size> {
+  var widths: List<Size> = [0]
+  for position, column in @columns { widths.push(widths[position] + column.growth()) }
+  widths
+}

@@ -34,3 +34,22 @@ pub fn small_matrix(seed: Int) -> Matrix {
 pub fn random_matrix(edit rng: random.Rng, height: Size, length: Size, density: F64) -> Matrix {
   List.filled_by(height, _ => List.filled_by(length, _ => u8(Int(rng.chance(density)))))
 }
+
+// The fewest states that any trellis can have once the given bits have been read. Two beginnings
+// can share a state only if the same endings complete them, and in a linear code, two beginnings
+// that share one ending share all. So each state is known by its least ending.
+pub fn fewest_states(words: [List<u8>], read: [Size], unread: [Size]) -> Size {
+  var least_endings = Map<List<u8>, List<u8>>()
+  for word in words {
+    ending = unread.map(bit => word[bit])
+    edit least = least_endings.get_or_insert(read.map(bit => word[bit]), ending)
+    if ending < least { least = ending }
+  }
+
+  Set.of(least_endings.values()).size
+}
+
+pub fn fewest_states_by_layer(matrix: Matrix, order: [Size]) -> List<Size> {
+  words = codewords(matrix)
+  List.filled_by(order.size + 1, layer => fewest_states(words, order[..layer], order[layer..]))
+}
