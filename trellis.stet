@@ -7,6 +7,7 @@ pub module
 import big { Nat }
 import bitset { BitSet }
 import ./internal/checks { Checks }
+import ./internal/sections { Section }
 import ./internal/sizes
 
 // The words that meet every check of a parity-check matrix.
@@ -106,4 +107,25 @@ pub fn Code.plan(self, options: Options = Options {}) -> Plan fails TooManyState
     else fail TooManyStates { needed: sizes.count_states(widths), max_states: options.max_states }
 
   Plan { checks: @checks, widths, states }
+}
+
+// Which of the caller's bits is read between each layer and the next.
+pub fn Plan.order(self) -> List<Size> { @checks.columns.map(column => column.bit) }
+
+// A layered graph with one path for each codeword. The states of a layer are numbered from 0, and
+// the first and last layers have only state 0.
+pub type Trellis { pub readonly plan: Plan, sections: List<Section> }
+
+pub fn Plan.build(self) -> Trellis {
+  Trellis { plan: self, sections: sections.from_checks(@checks) }
+}
+
+pub type Bit = sections.Bit
+
+// Follows the edge that leaves a state when the caller's bit `plan.order()[layer]` has this value.
+// Returns a state of the next layer, or none if no codeword goes that way.
+pub fn Trellis.next(self, layer: Size, state: u32, bit: Bit) -> u32? {
+  require layer < @sections.size, state >> @plan.widths[layer] == 0
+
+  @sections[layer].next(state, bit)
 }

@@ -1,0 +1,45 @@
+import trellis { Code, Trellis }
+import ./model
+
+data Path { word: List<u8>, state: u32 }
+
+// Follows every edge from the start, and expects to meet each state and no dead end on the way.
+fn spelled_words(graph: Trellis) -> List<List<u8>> {
+  order = graph.plan.order()
+  var paths: List<Path> = [Path { word: List.filled(order.size, u8(0)), state: 0 }]
+  for layer, position in order {
+    var longer = List<Path>()
+    for path in paths {
+      before = longer.size
+      for bit in [u8(0), 1] {
+        state = graph.next(layer, path.state, bit) else continue
+        var word = path.word
+        word[position] = bit
+        longer.push(Path { word, state })
+      }
+
+      expect longer.size > before
+    }
+
+    paths = longer
+    states = List.filled_by(1 << graph.plan.widths[layer + 1], state => u32(state))
+    expect Set.of(paths.map(path => path.state)) == Set.of(states)
+  }
+
+  expect paths.all(path => path.state == 0)
+  paths.map(path => path.word)
+}
+
+test "each codeword has exactly one path, and no other word has any" (seed: Int) {
+  matrix = model.small_matrix(seed)
+  expect spelled_words(Code.new(matrix).plan().build()).sorted() == model.codewords(matrix).sorted()
+}
+
+test "that holds for every matrix with 2 rows and 4 columns" {
+  for top in model.all_words(4) {
+    for bottom in model.all_words(4) {
+      graph = Code.new([top, bottom]).plan().build()
+      expect spelled_words(graph).sorted() == model.codewords([top, bottom]).sorted()
+    }
+  }
+}
