@@ -9,6 +9,7 @@ import bitset { BitSet }
 import ./internal/checks { Checks }
 import ./internal/sections { Section }
 import ./internal/sizes
+import ./internal/viterbi { CostTable }
 
 // The words that meet every check of a parity-check matrix.
 pub type Code { checks: Checks }
@@ -114,10 +115,13 @@ pub fn Plan.order(self) -> List<Size> { @checks.columns.map(column => column.bit
 
 // A layered graph with one path for each codeword. The states of a layer are numbered from 0, and
 // the first and last layers have only state 0.
-pub type Trellis { pub readonly plan: Plan, sections: List<Section> }
+pub type Trellis { pub readonly plan: Plan, sections: List<Section>, costs: CostTable }
+
+// The size of the table that `build` allocates, and that each call of `decode` reuses.
+pub fn Plan.decoding_bytes(self) -> Size { viterbi.table_bytes(@widths) }
 
 pub fn Plan.build(self) -> Trellis {
-  Trellis { plan: self, sections: sections.from_checks(@checks) }
+  Trellis { plan: self, sections: sections.from_checks(@checks), costs: CostTable.new(@widths) }
 }
 
 pub type Bit = sections.Bit
@@ -128,4 +132,52 @@ pub fn Trellis.next(self, layer: Size, state: u32, bit: Bit) -> u32? {
   require layer < @sections.size, state >> @plan.widths[layer] == 0
 
   @sections[layer].next(state, bit)
+}
+
+// The score adds the confidence of each bit that's 0, and subtracts that of each bit that's 1.
+pub data Candidate { word: List<u8>, score: Int }
+
+// There's no runner-up only if the code has a single codeword. On a tie, the two scores are equal.
+pub data Decoded { best: Candidate, runner_up: Candidate? }
+
+// The most that the magnitudes of a word's confidences may add up to. Scores are summed in 32 bits.
+pub const max_total_confidence = 0x7fff_ffff
+
+pub type DecodeError = wrong_length(given: Int, expected: Int) | too_confident
+
+DecodeError is Shown {
+  fn text(self) -> Text {
+    match self {
+      :wrong_length(given, expected) => "got {given} confidences for a code of {expected} bits"
+      :too_confident => "the confidences' magnitudes add up to more than {max_total_confidence}"
+    }
+  }
+}
+
+// Finds the two codewords with the highest scores. A positive confidence favors 0, a negative one
+// favors 1, and zero says nothing, as with log-likelihood ratios.
+pub fn Trellis.decode(edit self, confidences: [i32]) -> Decoded fails DecodeError {
+  claim succeeds
+    == (confidences.size == old @sections.size
+      and confidences.sum(confidence => confidence.abs()) <= max_total_confidence)
+
+  if confidences.size != @sections.size { fail :wrong_length(confidences.size, @sections.size) }
+  var magnitude = 0, zero_score = 0
+  for confidence in confidences {
+    magnitude += confidence.abs()
+    zero_score += confidence
+  }
+
+  if magnitude > max_total_confidence { fail :too_confident }
+
+  // Each 1 turns a confidence that was added into one that's subtracted.
+  (best, second) = @costs.two_cheapest(@sections, confidences)
+  Decoded {
+    best: Candidate { word: best.word, score: zero_score - 2 * best.cost },
+    runner_up: if take second is some(path) {
+      Candidate { word: path.word, score: zero_score - 2 * path.cost }
+    } else {
+      none
+    },
+  }
 }

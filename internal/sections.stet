@@ -62,7 +62,47 @@ pub fn Section.next(self, state: u32, bit: Bit) -> u32? {
   if reached >> @width == 0 { u32(reached) } else { none }
 }
 
+// Returns where the edge with this bit into a state comes from, if there's such an edge.
+pub fn Section.previous(self, state: u32, bit: Bit) -> u32? {
+  match @kind {
+    :merges => state ^ (@flips * bit)
+    :opens(slot) => {
+      if (state >> slot) & 1 != bit { return none }
+      remove_slot(state, slot) ^ (@flips * bit)
+    }
+    :always_zero => if bit == 0 { state } else { none }
+  }
+}
+
+// Callers walk forward and the decoder walks back, and they see the same edges.
+pub proof fn both_ways_agree(section: Section, from: u32, bit: Bit, to: u32) {
+  require to >> section.width == 0
+
+  claim (section.next(from, bit) == to) == (section.previous(to, bit) == from)
+
+  spec flipped = section.flips * bit
+  flips_round_trip(from, flipped, to)
+  if section.kind is :opens(slot) {
+    slots_round_trip(from ^ flipped, slot, bit, to)
+    flips_round_trip(from, flipped, remove_slot(to, slot))
+  }
+}
+
+pub fn remove_slot(state: u32, slot: Slot) -> u32 {
+  below = (u32(1) << slot) - 1
+  ((state >> 1) & ~below) | (state & below)
+}
+
 fn insert_slot(state: u32, slot: Slot, bit: Bit) -> u64 {
   below = (u64(1) << slot) - 1
   ((u64(state) & ~below) << 1) | (u64(bit) << slot) | (u64(state) & below)
+}
+
+proof fn slots_round_trip(narrow: u32, slot: Slot, bit: Bit, wide: u32) {
+  claim (insert_slot(narrow, slot, bit) == u64(wide))
+    == ((wide >> slot) & 1 == bit and remove_slot(wide, slot) == narrow) by bits
+}
+
+proof fn flips_round_trip(before: u32, flips: u32, after: u32) {
+  claim (before ^ flips == after) == (after ^ flips == before) by bits
 }

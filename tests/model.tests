@@ -53,3 +53,43 @@ pub fn fewest_states_by_layer(matrix: Matrix, order: [Size]) -> List<Size> {
   words = codewords(matrix)
   List.filled_by(order.size + 1, layer => fewest_states(words, order[..layer], order[layer..]))
 }
+
+pub fn score(word: [u8], confidences: [i32]) -> Int {
+  var total = 0
+  for at, bit in word {
+    total += if bit == 0 { Int(confidences[at]) } else { -Int(confidences[at]) }
+  }
+
+  total
+}
+
+pub fn two_best_scores(matrix: Matrix, confidences: [i32]) -> List<Int> {
+  highest_two(codewords(matrix).map(word => score(word, confidences)))
+}
+
+// The same for a code with too many words to try. It keeps the two best scores for each syndrome of
+// the matrix as it's given, so it suits up to a dozen rows.
+pub fn two_best_scores_by_syndrome(matrix: Matrix, confidences: [i32]) -> List<Int> {
+  var scores = List.filled(1 << matrix.size, List<Int>())
+  scores[0] = [0]
+  for at, confidence in confidences {
+    column = column_of(matrix, at)
+    scores = List.filled_by(
+      scores.size,
+      syndrome => highest_two(
+        scores[syndrome].map(sum => sum + confidence)
+          + scores[syndrome ^ column].map(sum => sum - confidence)
+      ),
+    )
+  }
+
+  scores[0]
+}
+
+fn highest_two(scores: [Int]) -> List<Int> { copy scores.sorted().reversed().first_items(2) }
+
+fn column_of(matrix: Matrix, at: Size) -> Int {
+  var column = 0
+  for row in matrix { column = 2 * column + row[at] }
+  column
+}

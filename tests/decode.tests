@@ -1,0 +1,74 @@
+import random
+import trellis { Candidate, Code, Decoded }
+import ./model { Matrix }
+
+// A small range gives many ties and erasures, and the largest comes near the limit.
+fn random_confidences(edit rng: random.Rng, length: Size) -> List<i32> {
+  most = [1, 5, 1000, trellis.max_total_confidence / length][rng.below(4)]
+  List.filled_by(length, _ => i32(rng.between(-most, most)))
+}
+
+fn expect_best_two(decoded: Decoded, matrix: Matrix, confidences: [i32], scores: [Int]) {
+  var found: List<Candidate> = [decoded.best]
+  if decoded.runner_up is some(second) {
+    expect second.word != decoded.best.word
+    found.push(second)
+  }
+
+  expect found.map(candidate => candidate.score) == scores
+  for candidate in found {
+    expect candidate.word.size == confidences.size and candidate.word.all(bit => bit <= 1)
+    expect model.is_codeword(matrix, candidate.word)
+    expect model.score(candidate.word, confidences) == candidate.score
+  }
+}
+
+test "the two words are the best two of all the codewords" (seed: Int) {
+  matrix = model.small_matrix(seed)
+  var graph = Code.new(matrix).plan().build(), rng = random.stream(seed, 1)
+  for _ in 0..4 {
+    confidences = random_confidences(edit rng, matrix[0].size)
+    scores = model.two_best_scores(matrix, confidences)
+    expect_best_two(graph.decode(confidences), matrix, confidences, scores)
+  }
+}
+
+test "longer and wider codes agree with a plain decoder" (seed: Int) {
+  var rng = random.new(seed)
+  matrix =
+    model.random_matrix(edit rng, rng.between(4, 8), rng.between(12, 80), 0.1 + rng.float() / 2.0)
+  confidences = random_confidences(edit rng, matrix[0].size)
+  var graph = Code.new(matrix).plan().build()
+  scores = model.two_best_scores_by_syndrome(matrix, confidences)
+  expect_best_two(graph.decode(confidences), matrix, confidences, scores)
+}
+
+test "one sure bit outweighs two doubtful ones" {
+  var graph = Code.parse("110\n011").plan().build()
+  expect graph.decode([2, -9, 3]) == Decoded {
+    best: Candidate { word: [1, 1, 1], score: 4 },
+    runner_up: Candidate { word: [0, 0, 0], score: -4 },
+  }
+}
+
+test "a code with one codeword has no runner-up" {
+  var graph = Code.parse("10\n11").plan().build()
+  expect graph.decode([-5, -7])
+    == Decoded { best: Candidate { word: [0, 0], score: -12 }, runner_up: none }
+}
+
+test "scores are exact up to the limit on confidences, and refused past it" {
+  matrix: Matrix = [[1, 1, 0], [0, 1, 1]]
+  var graph = Code.new(matrix).plan().build()
+  confidences = [i32(each(-1, 1)) * 0x7fff_fffd, i32(each(-1, 1)), i32(each(-1, 1))]
+  scores = model.two_best_scores(matrix, confidences)
+  expect_best_two(graph.decode(confidences), matrix, confidences, scores)
+  expect graph.decode([0x7fff_ffff, 0, -1]) fails :too_confident
+  expect graph.decode([0, i32.min_value(), 0]) fails :too_confident
+}
+
+test "there has to be one confidence for each bit" {
+  var graph = Code.parse("111").plan().build()
+  expect graph.decode([]) fails :wrong_length(0, 3)
+  expect graph.decode([1, 2, 3, 4]) fails :wrong_length(4, 3)
+}
