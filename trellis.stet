@@ -10,6 +10,7 @@ import ./internal/checks { Checks }
 import ./internal/sections { Section }
 import ./internal/sizes
 import ./internal/viterbi { CostTable }
+import ./internal/weights
 
 // The words that meet every check of a parity-check matrix.
 pub type Code { checks: Checks }
@@ -60,7 +61,7 @@ pub fn Code.parse(text: Str) -> Code fails MatrixError {
 pub fn Code.length(self) -> Size { @checks.columns.size }
 
 // There are 2 to this power codewords.
-pub fn Code.dimension(self) -> Size { @length() - @checks.rows.size }
+pub fn Code.dimension(self) -> Size { @checks.dimension() }
 
 pub fn Code.has(self, word: [u8]) -> Bool {
   word.size == @length() and word.all(bit => bit <= 1) and @checks.are_met_by(ones_of(word))
@@ -119,6 +120,9 @@ pub type Trellis { pub readonly plan: Plan, sections: List<Section>, costs: Cost
 
 // The size of the table that `build` allocates, and that each call of `decode` reuses.
 pub fn Plan.decoding_bytes(self) -> Size { viterbi.table_bytes(@widths) }
+
+// The working memory that `count_by_weight` allocates, and frees before it returns.
+pub fn Plan.counting_bytes(self) -> i128 { weights.working_bytes(@widths, @checks.dimension()) }
 
 pub fn Plan.build(self) -> Trellis {
   Trellis { plan: self, sections: sections.from_checks(@checks), costs: CostTable.new(@widths) }
@@ -180,4 +184,9 @@ pub fn Trellis.decode(edit self, confidences: [i32]) -> Decoded fails DecodeErro
       none
     },
   }
+}
+
+// Returns how many codewords have no ones, how many have one, and so on up to the code's length.
+pub fn Trellis.count_by_weight(self) -> List<Nat> {
+  weights.count(@sections, @plan.widths, @plan.checks.dimension())
 }

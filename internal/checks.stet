@@ -57,6 +57,8 @@ fn add_check(edit checks: [Check], from: Size, to: Size) {
   checks.edit_two(from, to, (edit source, edit target) => target.bits.toggle_all(source.bits))
 }
 
+pub fn Checks.dimension(self) -> Size { @columns.size - @rows.size }
+
 // Whether a word with ones at just these bits has an even number of them in every check.
 pub fn Checks.are_met_by(self, ones: BitSet) -> Bool {
   @rows.all(check => check.bits.count_shared(ones) % 2 == 0)

@@ -93,3 +93,11 @@ fn column_of(matrix: Matrix, at: Size) -> Int {
   for row in matrix { column = 2 * column + row[at] }
   column
 }
+
+pub fn counts_by_weight(matrix: Matrix) -> List<Int> {
+  words = codewords(matrix)
+  List.filled_by(
+    matrix[0].size + 1,
+    weight => words.count(word => word.count(bit => bit == 1) == weight),
+  )
+}

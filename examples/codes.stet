@@ -1,0 +1,31 @@
+// Parity-check matrices of some well-known codes, for the examples and the tests.
+
+pub type Matrix = List<List<u8>>
+
+// Corrects one error in 2^height - 1 bits. The columns are the numbers from 1 up.
+pub fn hamming(height: Size) -> Matrix {
+  List.filled_by(height, row => List.filled_by((1 << height) - 1, at => u8(((at + 1) >> row) & 1)))
+}
+
+// The cyclic code with this generator polynomial. Column i is the remainder of x^i.
+pub fn cyclic(length: Size, generator: u64) -> Matrix {
+  degree = generator.bit_width() - 1
+  var rows = List.filled(degree, List<u8>()), remainder: u64 = 1
+  for _ in 0..length {
+    for power in 0..degree { rows[power].push(u8((remainder >> power) & 1)) }
+    remainder <<= 1
+    if remainder >> degree != 0 { remainder ^= generator }
+  }
+
+  rows
+}
+
+// Adds a bit that makes the weight of every word even.
+pub fn extended(matrix: Matrix) -> Matrix {
+  var rows = matrix.map(row => row + [0])
+  rows.push(List.filled(rows[0].size, u8(1)))
+  rows
+}
+
+// The extended Golay code, which has 24 bits and dimension 12.
+pub fn golay() -> Matrix { extended(cyclic(23, 0xc75)) }
