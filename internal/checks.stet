@@ -74,3 +74,52 @@ pub fn Checks.widths(self) -> List<Size> {
   for position, column in @columns { widths.push(widths[position] + column.growth()) }
   widths
 }
+
+// Exchanges the bits at this position and the next, and restores minimal-span form. That takes at
+// most two additions of rows, and changes the width of no layer but the one between the two.
+pub fn Checks.swap_with_next(edit self, left: Size) {
+  right = left + 1
+  (first, second) = (@columns[left], @columns[right])
+  (@columns[left].bit, @columns[right].bit) = (second.bit, first.bit)
+
+  // A check opens where its first bit has gone, unless it has both bits. Then it may clash with the
+  // other opener, and the one that closes sooner is added to the other, so that neither end moves.
+  var openers_move = true
+  if first.opener is some(outer) and @rows[outer].bits.has(second.bit) {
+    openers_move = false
+    if second.opener is some(inner) {
+      openers_move = @rows[outer].closes_at > @rows[inner].closes_at
+      if openers_move {
+        add_check(edit @rows, inner, outer)
+      } else {
+        add_check(edit @rows, outer, inner)
+      }
+    }
+  }
+
+  if openers_move {
+    (@columns[left].opener, @columns[right].opener) = (second.opener, first.opener)
+    if second.opener is some(index) { @rows[index].opens_at = left }
+    if first.opener is some(index) { @rows[index].opens_at = right }
+  }
+
+  // The same goes for the closers, from the other side.
+  var closers_move = true
+  if second.closer is some(outer) and @rows[outer].bits.has(first.bit) {
+    closers_move = false
+    if first.closer is some(inner) {
+      closers_move = @rows[outer].opens_at < @rows[inner].opens_at
+      if closers_move {
+        add_check(edit @rows, inner, outer)
+      } else {
+        add_check(edit @rows, outer, inner)
+      }
+    }
+  }
+
+  if closers_move {
+    (@columns[left].closer, @columns[right].closer) = (second.closer, first.closer)
+    if second.closer is some(index) { @rows[index].closes_at = left }
+    if first.closer is some(index) { @rows[index].closes_at = right }
+  }
+}

@@ -1,0 +1,36 @@
+import random
+import ../tests/model
+
+test "after any swaps, the checks are for the same code and the trellis is still minimal" (
+  seed: Int,
+) {
+  matrix = model.small_matrix(seed)
+  length = matrix[0].size
+  var checks = reduce(length, matrix.map(row => ones(row))), rng = random.stream(seed, 1)
+  var order: List<Size> = List.filled_by(length, bit => bit)
+  for _ in 0..rng.below(6 * length - 5) {
+    left = rng.below(length - 1)
+    checks.swap_with_next(left)
+    order.swap(left, left + 1)
+  }
+
+  expect checks.columns.map(column => column.bit) == order
+  expect model.all_words(length).filter(word => checks.are_met_by(ones(word)))
+    == model.codewords(matrix)
+  expect checks.widths().map(width => 1 << width) == model.fewest_states_by_layer(matrix, order)
+  for index, check in checks.rows {
+    expect order.find_where(bit => check.bits.has(bit)) == check.opens_at
+    expect order.find_last_where(bit => check.bits.has(bit)) == check.closes_at
+    expect checks.columns[check.opens_at].opener == index
+    expect checks.columns[check.closes_at].closer == index
+  }
+}
+
+fn ones(word: [u8]) -> BitSet {
+  var set = BitSet.new()
+  for at, bit in word {
+    if bit == 1 { set.add(at) }
+  }
+
+  set
+}
