@@ -7,6 +7,7 @@ pub module
 import big { Nat }
 import bitset { BitSet }
 import ./internal/checks { Checks }
+import ./internal/search
 import ./internal/sections { Section }
 import ./internal/sizes
 import ./internal/viterbi { CostTable }
@@ -81,6 +82,8 @@ pub type StateLimit = sizes.StateLimit
 pub data Options {
   // The most states that the trellis may have, in all of its layers together.
   max_states: StateLimit = 1 << 22,
+  // How many changes of bit order to try. With 0, the trellis keeps the matrix's own order.
+  order_tries: Size = 20_000,
 }
 
 pub data TooManyStates { needed: Nat, max_states: StateLimit }
@@ -100,15 +103,34 @@ pub type Plan {
 }
   claim @states == sizes.states_in(@widths)
 
-// Measures the code's trellis. The memory that this takes depends only on the size of the matrix.
+// Chooses a bit order, and measures its trellis. The memory that this takes depends only on the
+// size of the matrix.
 pub fn Code.plan(self, options: Options = Options {}) -> Plan fails TooManyStates {
-  claim if succeeds { result.states <= options.max_states }
+  spec in_own_order = sizes.states_in(@checks.widths())
 
-  widths = @checks.widths()
-  states = sizes.states_within(widths, options.max_states)
-    else fail TooManyStates { needed: sizes.count_states(widths), max_states: options.max_states }
+  claim if succeeds {
+    result.states <= options.max_states and result.states <= in_own_order
+  }
 
-  Plan { checks: @checks, widths, states }
+  claim if in_own_order <= options.max_states { succeeds }
+
+  // The search only proposes an order. It's kept if an exact count shows that it's better.
+  found = search.narrowest(@checks, options.order_tries)
+  own = plan_within(@checks, options.max_states)
+  if plan_within(found, options.max_states) is some(plan) {
+    if plan.states < (own?.states else Int.max_value()) { return plan }
+  }
+
+  own else fail TooManyStates {
+    needed: sizes.count_states(found.widths()),
+    max_states: options.max_states,
+  }
+}
+
+fn plan_within(checks: Checks, max_states: StateLimit) -> Plan? {
+  widths = checks.widths()
+  states = try sizes.states_within(widths, max_states)
+  Plan { checks, widths, states }
 }
 
 // Which of the caller's bits is read between each layer and the next.

@@ -1,5 +1,6 @@
 import random
 import trellis { Candidate, Code, Decoded }
+import ./helpers { build }
 import ./model { Matrix }
 
 // A small range gives many ties and erasures, and the largest comes near the limit.
@@ -25,7 +26,7 @@ fn expect_best_two(decoded: Decoded, matrix: Matrix, confidences: [i32], scores:
 
 test "the two words are the best two of all the codewords" (seed: Int) {
   matrix = model.small_matrix(seed)
-  var graph = Code.new(matrix).plan().build(), rng = random.stream(seed, 1)
+  var graph = build(matrix), rng = random.stream(seed, 1)
   for _ in 0..4 {
     confidences = random_confidences(edit rng, matrix[0].size)
     scores = model.two_best_scores(matrix, confidences)
@@ -38,7 +39,7 @@ test "longer and wider codes agree with a plain decoder" (seed: Int) {
   matrix =
     model.random_matrix(edit rng, rng.between(4, 8), rng.between(12, 80), 0.1 + rng.float() / 2.0)
   confidences = random_confidences(edit rng, matrix[0].size)
-  var graph = Code.new(matrix).plan().build()
+  var graph = build(matrix)
   scores = model.two_best_scores_by_syndrome(matrix, confidences)
   expect_best_two(graph.decode(confidences), matrix, confidences, scores)
 }
@@ -59,7 +60,7 @@ test "a code with one codeword has no runner-up" {
 
 test "scores are exact up to the limit on confidences, and refused past it" {
   matrix: Matrix = [[1, 1, 0], [0, 1, 1]]
-  var graph = Code.new(matrix).plan().build()
+  var graph = build(matrix)
   confidences = [i32(each(-1, 1)) * 0x7fff_fffd, i32(each(-1, 1)), i32(each(-1, 1))]
   scores = model.two_best_scores(matrix, confidences)
   expect_best_two(graph.decode(confidences), matrix, confidences, scores)

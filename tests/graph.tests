@@ -1,4 +1,5 @@
-import trellis { Code, Trellis }
+import trellis { Trellis }
+import ./helpers { build }
 import ./model
 
 data Path { word: List<u8>, state: u32 }
@@ -32,14 +33,11 @@ fn spelled_words(graph: Trellis) -> List<List<u8>> {
 
 test "each codeword has exactly one path, and no other word has any" (seed: Int) {
   matrix = model.small_matrix(seed)
-  expect spelled_words(Code.new(matrix).plan().build()).sorted() == model.codewords(matrix).sorted()
+  expect spelled_words(build(matrix)).sorted() == model.codewords(matrix).sorted()
 }
 
 test "that holds for every matrix with 2 rows and 4 columns" {
-  for top in model.all_words(4) {
-    for bottom in model.all_words(4) {
-      graph = Code.new([top, bottom]).plan().build()
-      expect spelled_words(graph).sorted() == model.codewords([top, bottom]).sorted()
-    }
-  }
+  rows = model.all_words(4)
+  matrix: model.Matrix = [rows[each(0..16)], rows[each(0..16)]]
+  expect spelled_words(build(matrix)).sorted() == model.codewords(matrix).sorted()
 }

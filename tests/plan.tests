@@ -1,22 +1,26 @@
 import big { Nat }
 import trellis { Code, Options, TooManyStates }
+import ../examples/codes
 import ./model
 
 test "each layer has the fewest states that any trellis could" (seed: Int) {
   matrix = model.small_matrix(seed)
-  plan = Code.new(matrix).plan()
-  fewest = model.fewest_states_by_layer(matrix, List.filled_by(matrix[0].size, bit => bit))
+  plan = Code.new(matrix).plan(Options { order_tries: each(0, 100) })
+  expect plan.order().sorted() == List.filled_by(matrix[0].size, bit => bit)
+
+  fewest = model.fewest_states_by_layer(matrix, plan.order())
   expect plan.widths.map(width => 1 << width) == fewest
   expect plan.states == fewest.sum()
 }
 
 test "a code is accepted at its limit, and refused just under it" (seed: Int) {
   code = Code.new(model.small_matrix(seed))
-  states = code.plan().states
-  expect code.plan(Options { max_states: states }).states == states
+  order_tries = each(0, 100)
+  states = code.plan(Options { order_tries }).states
+  expect code.plan(Options { max_states: states, order_tries }).states == states
 
   refusal = TooManyStates { needed: Nat.from_u64(u64(states)), max_states: states - 1 }
-  expect code.plan(Options { max_states: states - 1 }) fails refusal
+  expect code.plan(Options { max_states: states - 1, order_tries }) fails refusal
 }
 
 // Each word is a half that's sent twice, so the middle layer has to remember the whole half.
@@ -26,7 +30,7 @@ fn sent_twice(half: Size) -> Code {
 
 test "a refusal says how many states are needed, even if no integer could hold that" {
   var message = ""
-  _ = sent_twice(100).plan() catch e { message = "{e}" }
+  _ = sent_twice(100).plan(Options { order_tries: 0 }) catch e { message = "{e}" }
 
   // That's 3 * 2^100 - 2.
   expect message
@@ -34,6 +38,27 @@ test "a refusal says how many states are needed, even if no integer could hold t
 }
 
 test "billions of states can be planned, since a plan doesn't allocate them" {
-  expect sent_twice(30).plan(Options { max_states: 1 << 32 }).states == 3 * (1 << 30) - 2
-  expect sent_twice(31).plan(Options { max_states: 1 << 32 }) fails TooManyStates { .. }
+  options = Options { max_states: 1 << 32, order_tries: 0 }
+  expect sent_twice(30).plan(options).states == 3 * (1 << 30) - 2
+  expect sent_twice(31).plan(options) fails TooManyStates { .. }
+}
+
+test "with no tries, the order is the matrix's own" {
+  expect sent_twice(3).plan(Options { order_tries: 0 }).order() == [0, 1, 2, 3, 4, 5]
+}
+
+test "the search finds the Golay code's best order, whose widths are published" {
+  code = Code.new(codes.golay())
+  expect code.plan(Options { order_tries: 0 }).states == 12_286
+  expect code.plan().widths
+    == [0, 1, 2, 3, 4, 5, 6, 7, 6, 7, 8, 9, 8, 9, 8, 7, 6, 7, 6, 5, 4, 3, 2, 1, 0]
+}
+
+test "a code that's far over the limit in its own order is accepted in a better one" {
+  expect sent_twice(70).plan(Options { order_tries: 3000 }).states < 1000
+}
+
+test "a code of one bit has only one order" {
+  plan = Code.parse(each("0", "1")).plan()
+  expect plan.order() == [0] and plan.states == 2
 }

@@ -1,9 +1,9 @@
 import big { Nat }
-import trellis { Code }
 import ../examples/codes
+import ./helpers { build }
 import ./model { Matrix }
 
-fn counts_of(matrix: Matrix) -> List<Nat> { Code.new(matrix).plan().build().count_by_weight() }
+fn counts_of(matrix: Matrix) -> List<Nat> { build(matrix).count_by_weight() }
 
 fn nat(number: Int) -> Nat { Nat.from_u64(u64(number)) }
 
