@@ -5,7 +5,7 @@
 // path too. It joins the best one for the last time at some state, along the edge that lost there,
 // and before that edge it's as cheap as it can be. So it's the detour that lost by the least.
 
-import ./sections { Bit, Section }
+import ./sections { Bit, Section, Slot, remove_slot }
 
 // The least cost of reaching each state, a layer at a time. Layer i begins at starts[i].
 pub type CostTable { costs: List<i32>, starts: List<Size> }
@@ -15,7 +15,11 @@ pub data Path { word: List<u8>, cost: Int }
 // The edge with this bit, into this state, from the layer at this position.
 data Detour { position: Size, state: u32, bit: Bit, extra_cost: Int }
 
-fn layer_size(width: Size) -> Size { 1 << width }
+// States are worked on in blocks of this many, which is one vector.
+const lanes = 8
+
+// A narrow layer is padded to a whole block. No real state's cost depends on the padding.
+fn layer_size(width: Size) -> Size { max(1 << width, lanes) }
 
 pub fn table_bytes(widths: [Size]) -> Size { 4 * widths.sum(width => layer_size(width)) }
 
@@ -40,18 +44,75 @@ pub fn CostTable.two_cheapest(edit self, sections: [Section], confidences: [i32]
   (Path { word, cost }, Path { word: other, cost: cost + detour.extra_cost })
 }
 
-fn CostTable.fill(edit self, sections: [Section], confidences: [i32]) {
-  for position, section in sections {
-    for state in 0..1 << section.width {
-      var least = i32.max_value()
-      for bit in [u8(0), 1] {
-        from = section.previous(u32(state), bit) else continue
-        least = min(least, @costs[@starts[position] + from] + confidences[section.bit] * bit)
-      }
+simd fn CostTable.fill(edit self, sections: [Section], confidences: [i32]) {
+  claim never allocates
 
-      @costs[@starts[position + 1] + state] = least
-    }
+  for position, section in sections {
+    (start, middle, end) = (@starts[position], @starts[position + 1], @starts[position + 2])
+    advance(section, confidences[section.bit], @costs[start..middle], edit @costs[middle..end])
   }
+}
+
+// Works out one layer's costs from those of the layer before. Each cost is a sum of different
+// confidences, so the wrapping additions below never wrap, and only save a guard in each lane.
+inline fn advance(section: Section, confidence: i32, before: [i32], edit after: [i32]) {
+  match section.kind {
+    :merges => merge(section.flips, confidence, before, edit after)
+    :opens(slot) => fork(section.flips, slot, confidence, before, edit after)
+    :always_zero => after.copy_from(before)
+  }
+}
+
+inline fn merge(flips: u32, confidence: i32, before: [i32], edit after: [i32]) {
+  for block in 0..after.size / lanes {
+    first = u32(block * lanes)
+    by_zero = load(before, first)
+    by_one = gather(before, first ^ flips, in_order)
+    var costs = [i32(0); lanes]
+    for lane in 0..lanes { costs[lane] = min(by_zero[lane], by_one[lane] +% confidence) }
+    for lane in 0..lanes { after[block * lanes + lane] = costs[lane] }
+  }
+}
+
+inline fn fork(flips: u32, slot: Slot, confidence: i32, before: [i32], edit after: [i32]) {
+  var offsets = [u32(0); lanes]
+  for lane in 0..lanes { offsets[lane] = remove_slot(in_order[lane], slot) }
+  opened = u32(1) << slot
+  for block in 0..after.size / lanes {
+    first = u32(block * lanes)
+    from = remove_slot(first, slot)
+    by_zero = gather(before, from, offsets)
+    by_one = gather(before, from ^ flips, offsets)
+    var costs = [i32(0); lanes]
+    for lane in 0..lanes {
+      is_one = (first | in_order[lane]) & opened != 0
+      costs[lane] = if is_one { by_one[lane] +% confidence } else { by_zero[lane] }
+    }
+
+    for lane in 0..lanes { after[block * lanes + lane] = costs[lane] }
+  }
+}
+
+const in_order: [u32; lanes] = [0, 1, 2, 3, 4, 5, 6, 7]
+
+// Returns the costs of the states `state ^ offset`. The offsets are less than 8, so those states
+// are all in one block, and this is one load and one shuffle.
+inline fn gather(layer: [i32], state: u32, offsets: [u32; lanes]) -> [i32; lanes] {
+  block = load(layer, state & ~u32(lanes - 1))
+  var costs = [i32(0); lanes]
+  for lane in 0..lanes {
+    costs[lane] = block[Int((state ^ offsets[lane]) & (lanes - 1))]
+  }
+
+  costs
+}
+
+inline fn load(layer: [i32], first: u32) -> [i32; lanes] {
+  require Int(first) + lanes <= layer.size
+
+  var costs = [i32(0); lanes]
+  for lane in 0..lanes { costs[lane] = layer[Int(first) + lane] }
+  costs
 }
 
 // Writes the bits of the cheapest path to a state of the layer that follows these sections. Returns
