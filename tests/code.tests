@@ -1,4 +1,4 @@
-import trellis { Code }
+import trellis { Code, MatrixError }
 import ./model
 
 test "a code has just the words that meet every check" (seed: Int) {
@@ -27,4 +27,10 @@ test "a bad matrix is refused, with the place that's wrong" {
   expect Code.parse("101\n\n10") fails :uneven_row(2)
   expect Code.parse("101\n1 x 1") fails :not_a_bit(2, 2)
   expect Code.new([[0, 1, 2]]) fails :not_a_bit(1, 3)
+}
+
+test "a matrix's errors are worded for the person who typed it" {
+  expect "{MatrixError.empty}" == "the matrix needs at least one row and one column"
+  expect "{MatrixError.uneven_row(2)}" == "row 2 isn't as long as the first row"
+  expect "{MatrixError.not_a_bit(2, 5)}" == "row 2, column 5 isn't 0 or 1"
 }

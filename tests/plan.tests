@@ -62,3 +62,17 @@ test "a code of one bit has only one order" {
   plan = Code.parse(each("0", "1")).plan()
   expect plan.order() == [0] and plan.states == 2
 }
+
+test "a search that starts with more states than a float can hold still ends in a refusal" {
+  expect sent_twice(1030).plan(Options { order_tries: 4 }) fails TooManyStates { .. }
+}
+
+test "a plan says how much memory will be needed" {
+  plan = Code.new(codes.golay()).plan()
+
+  // Each state takes 4 bytes, and the six layers with fewer than 8 states are padded to 8.
+  expect plan.decoding_bytes() == 4 * (2686 + 2 * (7 + 6 + 4))
+
+  // Counting keeps two copies of the largest layer, whose 512 states have 14 counts of 8 bytes.
+  expect plan.counting_bytes() == 2 * 512 * 14 * 8
+}
