@@ -163,6 +163,10 @@ pub fn Trellis.next(self, layer: Size, state: u32, bit: Bit) -> u32? {
 // The score adds the confidence of each bit that's 0, and subtracts that of each bit that's 1.
 pub data Candidate { word: List<u8>, score: Int }
 
+Candidate is Shown {
+  fn text(self) -> Text { "{@word.map(bit => "{bit}").join("")} (score {@score})" }
+}
+
 // There's no runner-up only if the code has a single codeword. On a tie, the two scores are equal.
 pub data Decoded { best: Candidate, runner_up: Candidate? }
 

@@ -73,3 +73,7 @@ test "there has to be one confidence for each bit" {
   expect graph.decode([]) fails :wrong_length(0, 3)
   expect graph.decode([1, 2, 3, 4]) fails :wrong_length(4, 3)
 }
+
+test "a candidate prints as its bits and its score" {
+  expect "{Candidate { word: [1, 0, 0], score: -4 }}" == "100 (score -4)"
+}
