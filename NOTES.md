@@ -10,6 +10,13 @@
 2. No codeword scores higher than the decoded word, and no other codeword scores higher than the runner-up.
 3. Confidences go in and words come out in my own bit order, whatever order the trellis uses.
 4. A code that needs more states than my limit is refused before memory is set aside for them, and any other code is accepted.
-5. The memory that I'm told of before building is the memory that's used.
+5. The memory that I'm told of before building is the memory that's allocated for the states.
 6. The counts by weight are exact, however large they get.
 7. No trellis in the same bit order has fewer states, and trying other orders never leaves me with more states than my own order has.
+
+## Other rules
+- When words tie, any of them may be the best, and the runner-up is a different word with the same score. The same matrix, options and confidences always give the same answer, but other options may break a tie another way.
+- The search for an order has a fixed seed. It runs before the limit is applied, so a refusal gives the states of the best order that was found.
+- A matrix needs at least one row and one column. For a code with no checks, give a row of zeros.
+- Errors count a matrix's rows and columns from 1, leaving out blank lines and spaces. Layers, states and the bits in `order()` count from 0.
+- Calling `next` with a layer or a state that doesn't exist is the caller's bug, and panics.
