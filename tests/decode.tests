@@ -1,5 +1,5 @@
 import random
-import trellis { Candidate, Code, Decoded }
+import trellis { Candidate, Code, DecodeError, Decoded }
 import ./helpers { build }
 import ./model { Matrix }
 
@@ -76,4 +76,10 @@ test "there has to be one confidence for each bit" {
 
 test "a candidate prints as its bits and its score" {
   expect "{Candidate { word: [1, 0, 0], score: -4 }}" == "100 (score -4)"
+}
+
+test "a refusal says what was wrong with the confidences" {
+  expect "{DecodeError.wrong_length(4, 3)}" == "got 4 confidences for a code of 3 bits"
+  expect "{DecodeError.too_confident}"
+    == "the confidences' magnitudes add up to more than 2147483647"
 }
