@@ -29,3 +29,12 @@ pub fn extended(matrix: Matrix) -> Matrix {
 
 // The extended Golay code, which has 24 bits and dimension 12.
 pub fn golay() -> Matrix { extended(cyclic(23, 0xc75)) }
+
+// The Reed-Muller code of 2^variables bits whose checks are the products of up to `degree`
+// variables. With 6 and 2, it has 64 bits and dimension 42.
+pub fn reed_muller(variables: Size, degree: Size) -> Matrix {
+  products = List.filled_by(1 << variables, product => product)
+  products
+    .filter(product => u64(product).count_ones() <= degree)
+    .map(product => List.filled_by(1 << variables, at => u8(Int(at & product == product))))
+}

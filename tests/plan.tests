@@ -1,7 +1,8 @@
 import big { Nat }
+import random
 import trellis { Code, Options, TooManyStates }
 import ../examples/codes
-import ./model
+import ./model { Matrix }
 
 test "each layer has the fewest states that any trellis could" (seed: Int) {
   matrix = model.small_matrix(seed)
@@ -52,6 +53,35 @@ test "the search finds the Golay code's best order, whose widths are published" 
   expect code.plan(Options { order_tries: 0 }).states == 12_286
   expect code.plan().widths
     == [0, 1, 2, 3, 4, 5, 6, 7, 6, 7, 8, 9, 8, 9, 8, 7, 6, 7, 6, 5, 4, 3, 2, 1, 0]
+}
+
+// The search's seed is fixed, so these figures only move when the search does. A better one may
+// lower them, but none should raise them.
+test "the default search narrows BCH codes as far as the README says" {
+  set_time_limit(120s)
+  (length, generator, in_own_order, narrowed) =
+    each((63, 0x782cf, 7_864_318, 344_318), (127, 0x4377, 1_671_166, 789_214))
+  code = Code.new(codes.cyclic(length, u64(generator)))
+  expect code.plan(Options { max_states: 1 << 32, order_tries: 0 }).states == in_own_order
+  expect code.plan().states <= narrowed
+}
+
+fn with_columns_shuffled(matrix: Matrix, seed: Int) -> Matrix {
+  var order = List.filled_by(matrix[0].size, bit => bit), rng = random.new(seed)
+  rng.shuffle(edit order)
+  matrix.map(row => order.map(bit => row[bit]))
+}
+
+// A Reed-Muller code's standard order is known to be its best.
+test "the default search undoes the shuffling of a Reed-Muller code" {
+  set_time_limit(120s)
+  (variables, fewest) = each((5, 4798), (6, 324_862))
+  matrix = codes.reed_muller(variables, 2)
+  expect Code.new(matrix).plan(Options { order_tries: 0 }).states == fewest
+
+  code = Code.new(with_columns_shuffled(matrix, each(1, 3)))
+  expect code.plan(Options { max_states: 10 * fewest, order_tries: 0 }) fails TooManyStates { .. }
+  expect code.plan().states == fewest
 }
 
 test "a code that's far over the limit in its own order is accepted in a better one" {
