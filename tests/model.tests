@@ -35,6 +35,29 @@ pub fn random_matrix(edit rng: random.Rng, height: Size, length: Size, density: 
   List.filled_by(height, _ => List.filled_by(length, _ => u8(Int(rng.chance(density)))))
 }
 
+// Each check has one of the first `height` bits, some of the `middle` bits and one of the last
+// `height`. So all the checks are open in the middle, and they close in a random order.
+pub fn wide_matrix(edit rng: random.Rng, height: Size, middle: Size) -> Matrix {
+  var closing = List.filled_by(height, row => row)
+  rng.shuffle(edit closing)
+  middles = random_matrix(edit rng, height, middle, 0.5)
+  List.filled_by(height, row => unit(height, row) + middles[row] + unit(height, closing[row]))
+}
+
+fn unit(length: Size, one_at: Size) -> List<u8> {
+  List.filled_by(length, at => u8(Int(at == one_at)))
+}
+
+// Starts from any word, and mends each unmet check of a `wide_matrix` by the bit that only it has.
+pub fn random_wide_codeword(edit rng: random.Rng, matrix: Matrix) -> List<u8> {
+  var word = List.filled_by(matrix[0].size, _ => u8(rng.below(2)))
+  for at, row in matrix {
+    if not is_codeword([row], word) { word[at] ^= 1 }
+  }
+
+  word
+}
+
 // The fewest states that any trellis can have once the given bits have been read. Two beginnings
 // can share a state only if the same endings complete them, and in a linear code, two beginnings
 // that share one ending share all. So each state is known by its least ending.
