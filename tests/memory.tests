@@ -1,0 +1,50 @@
+// Holds the figures that a plan gives to what's really asked of the heap.
+
+import random
+import sim
+import trellis { Code, Options, TooManyStates }
+import ./model
+
+const own_order = Options { order_tries: 0 }
+
+// The counts of these codes take one limb, one at its fullest, two and three.
+fn each_wide_code() -> Code {
+  var rng = random.new(1)
+  (height, middle) = each((13, 4), (10, 53), (10, 54), (10, 125))
+  Code.new(model.wide_matrix(edit rng, height, middle))
+}
+
+// The figures leave out what grows only with the matrix, such as the sections and the results. So
+// the limits below allow some bytes for each bit, which come to a few percent of the figures.
+test "building allocates what the plan told of" {
+  code = each_wide_code()
+  plan = code.plan(own_order)
+  allocated = sim.bytes_allocated(() => { _ = plan.build() })
+  expect 0 <= allocated - plan.decoding_bytes() <= 192 * code.length()
+}
+
+test "decoding allocates only its two words" {
+  code = each_wide_code()
+  var graph = code.plan(own_order).build()
+  confidences = List.filled(code.length(), i32(-1))
+  expect sim.bytes_allocated(() => { _ = graph.decode(confidences) }) <= 2 * code.length()
+}
+
+test "counting allocates what the plan told of" {
+  code = each_wide_code()
+  graph = code.plan(own_order).build()
+  allocated = sim.bytes_allocated(() => { _ = graph.count_by_weight() })
+  expect 0 <= i128(allocated) - graph.plan.counting_bytes() <= 64 * code.length()
+}
+
+test "neither a plan nor a refusal sets memory aside for the states" {
+  var rng = random.new(1)
+  code = Code.new(model.wide_matrix(edit rng, 20, 4))
+  states = code.plan(Options { max_states: 1 << 32, order_tries: 0 }).states
+  expect states > 1 << 22
+
+  accepting =
+    sim.bytes_allocated(() => { _ = code.plan(Options { ..own_order, max_states: states }) })
+  refusing = sim.bytes_allocated(() => { expect code.plan(own_order) fails TooManyStates { .. } })
+  expect max(accepting, refusing) <= 1024 * code.length()
+}
