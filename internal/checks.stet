@@ -17,43 +17,145 @@ pub type Check {
 pub data Column { bit: Size, opener: Size? = none, closer: Size? = none }
 
 pub type Checks { pub readonly rows: List<Check>, pub readonly columns: List<Column> }
+  claim is_permutation(order_of(@columns), range_list(0, @columns.size))
+  claim openers_are_right(@rows, @columns, order_of(@columns))
+  claim closers_are_right(@rows, @columns, order_of(@columns))
+
+// Which of the caller's bits is at each position.
+pub spec fn order_of(columns: [Column]) -> [Int] {
+  claim result.size == columns.size
+  claim every position in 0..columns.size { result[position] == columns[position].bit }
+
+  columns.map(column => Int(column.bit))
+}
+
+pub spec fn is_first(bits: BitSet, order: [Int], position: Int) -> Bool {
+  0 <= position < order.size
+    and bits.has(order[position])
+    and every earlier in 0..position { not bits.has(order[earlier]) }
+}
+
+pub spec fn is_last(bits: BitSet, order: [Int], position: Int) -> Bool {
+  0 <= position < order.size
+    and bits.has(order[position])
+    and every later in position + 1..order.size { not bits.has(order[later]) }
+}
+
+// Each check opens at its first bit in this order, and is the only opener there.
+pub spec fn openers_are_right(rows: [Check], columns: [Column], order: [Int]) -> Bool {
+  order.size == columns.size
+    and (every index, check in rows {
+      is_first(check.bits, order, check.opens_at) and columns[check.opens_at].opener == index
+    })
+    and every position, column in columns {
+      if column.opener is some(index) { index < rows.size and rows[index].opens_at == position }
+    }
+}
+
+pub spec fn closers_are_right(rows: [Check], columns: [Column], order: [Int]) -> Bool {
+  order.size == columns.size
+    and (every index, check in rows {
+      is_last(check.bits, order, check.closes_at) and columns[check.closes_at].closer == index
+    })
+    and every position, column in columns {
+      if column.closer is some(index) { index < rows.size and rows[index].closes_at == position }
+    }
+}
 
 // Adds rows to each other until they're in minimal-span form, and drops those that cancel out.
 pub fn reduce(length: Size, take rows: List<BitSet>) -> Checks {
+  claim order_of(result.columns) == range_list(0, length)
+
   var columns = List.filled_by(length, bit => Column { bit })
   var checks = List<Check>()
   for row in take rows {
-    var bits = row
-    while bits.first_from(0) is some(first) {
-      if columns[first].opener is some(other) {
-        bits.toggle_all(checks[other].bits)
-      } else {
-        columns[first].opener = checks.size
-        checks.push(Check { bits, opens_at: first, closes_at: first })
-        break
-      }
-    }
+    invariant is_half_reduced(checks, columns, length, length)
+
+    add_row(edit checks, edit columns, row)
   }
 
   // Adding a check that opens later doesn't move where this one opens, so go from the end.
   for position in reverse 0..length {
-    index = columns[position].opener else continue
-    loop {
-      last = checks[index].bits.last() else panic("independent checks can't cancel out")
-      if columns[last].closer is some(other) {
-        add_check(edit checks, other, index)
-      } else {
-        columns[last].closer = index
-        checks[index].closes_at = last
-        break
-      }
-    }
+    invariant is_half_reduced(checks, columns, length, position)
+
+    find_closing(edit checks, edit columns, position)
   }
 
+  prove order_of(columns) == range_list(0, length)
   Checks { rows: checks, columns }
 }
 
+// Each check opens at a position of its own, and those that open at `done` or later close at one.
+spec fn is_half_reduced(checks: [Check], columns: [Column], length: Int, done: Int) -> Bool {
+  spec order = range_list(0, length)
+  columns.size == length
+    and (every position, column in columns { column.bit == position })
+    and openers_are_right(checks, columns, order)
+    and (every index, check in checks {
+      if check.opens_at >= done {
+        is_last(check.bits, order, check.closes_at) and columns[check.closes_at].closer == index
+      }
+    })
+    and every position, column in columns {
+      if column.closer is some(index) {
+        index < checks.size
+          and checks[index].closes_at == position
+          and checks[index].opens_at >= done
+      }
+    }
+}
+
+// Adds checks to a row until it opens where none of them does, or cancels out.
+fn add_row(edit checks: List<Check>, edit columns: [Column], take row: BitSet) {
+  spec length = (old columns).size
+  proved require is_half_reduced(checks, columns, length, length)
+  claim is_half_reduced(checks, columns, length, length)
+
+  var bits = row
+  while bits.first_from(0) is some(first) {
+    if columns[first].opener is some(other) {
+      bits.toggle_all(checks[other].bits)
+    } else {
+      columns[first].opener = checks.size
+      checks.push(Check { bits, opens_at: first, closes_at: first })
+      return
+    }
+  }
+}
+
+// Adds checks to the one that opens here, until it closes where none of them does.
+fn find_closing(edit checks: [Check], edit columns: [Column], position: Size) {
+  spec length = (old columns).size
+  proved require position < length and is_half_reduced(checks, columns, length, position + 1)
+  claim is_half_reduced(checks, columns, length, position)
+
+  index = columns[position].opener else return
+  for last in reverse position..columns.size {
+    invariant columns == old columns and is_half_reduced(checks, columns, length, position + 1)
+    invariant every later in last..length { not checks[index].bits.has(later) }
+
+    if not checks[index].bits.has(last) { continue }
+    if columns[last].closer is some(other) {
+      add_check(edit checks, other, index)
+    } else {
+      columns[last].closer = index
+      checks[index].closes_at = last
+      return
+    }
+  }
+
+  panic("independent checks can't cancel out")
+}
+
 fn add_check(edit checks: [Check], from: Size, to: Size) {
+  claim from < checks.size and to < checks.size and from != to
+  claim every index in 0..checks.size { index == to or identical(checks[index], old checks[index]) }
+  claim checks[to].opens_at == old checks[to].opens_at
+  claim checks[to].closes_at == old checks[to].closes_at
+  claim every bit: Int {
+    checks[to].bits.has(bit) == ((old checks)[to].bits.has(bit) != (old checks)[from].bits.has(bit))
+  }
+
   checks.edit_two(from, to, (edit source, edit target) => target.bits.toggle_all(source.bits))
 }
 
@@ -78,48 +180,72 @@ pub fn Checks.widths(self) -> List<Size> {
 // Exchanges the bits at this position and the next, and restores minimal-span form. That takes at
 // most two additions of rows, and changes the width of no layer but the one between the two.
 pub fn Checks.swap_with_next(edit self, left: Size) {
+  require left + 1 < @columns.size
+
+  spec order = order_of(@columns)
+  move_openers(edit @rows, edit @columns, left)
+  move_closers(edit @rows, edit @columns, left)
+  (@columns[left].bit, @columns[left + 1].bit) = (@columns[left + 1].bit, @columns[left].bit)
+  prove order_of(@columns) == swapped(order, left)
+  prove is_permutation(swapped(order, left), order)
+}
+
+spec fn swapped(order: [Int], left: Int) -> [Int] {
+  require 0 <= left, left + 1 < order.size
+
+  order.with_item_at(left, order[left + 1]).with_item_at(left + 1, order[left])
+}
+
+// A check opens where its first bit is going, unless it has both bits. Then it may clash with the
+// other opener, and the one that closes sooner is added to the other, so that neither end moves.
+inline fn move_openers(edit rows: [Check], edit columns: [Column], left: Size) {
+  spec order = order_of(old columns)
+  proved require left + 1 < columns.size
+  proved require openers_are_right(rows, columns, order) and closers_are_right(rows, columns, order)
+  claim order_of(columns) == order
+  claim openers_are_right(rows, columns, swapped(order, left))
+  claim closers_are_right(rows, columns, order)
+
   right = left + 1
-  (first, second) = (@columns[left], @columns[right])
-  (@columns[left].bit, @columns[right].bit) = (second.bit, first.bit)
-
-  // A check opens where its first bit has gone, unless it has both bits. Then it may clash with the
-  // other opener, and the one that closes sooner is added to the other, so that neither end moves.
-  var openers_move = true
-  if first.opener is some(outer) and @rows[outer].bits.has(second.bit) {
-    openers_move = false
-    if second.opener is some(inner) {
-      openers_move = @rows[outer].closes_at > @rows[inner].closes_at
-      if openers_move {
-        add_check(edit @rows, inner, outer)
-      } else {
-        add_check(edit @rows, outer, inner)
-      }
+  (first, second) = (columns[left], columns[right])
+  if first.opener is some(outer) and rows[outer].bits.has(second.bit) {
+    inner = second.opener else return
+    if rows[outer].closes_at < rows[inner].closes_at {
+      add_check(edit rows, outer, inner)
+      return
     }
+
+    add_check(edit rows, inner, outer)
   }
 
-  if openers_move {
-    (@columns[left].opener, @columns[right].opener) = (second.opener, first.opener)
-    if second.opener is some(index) { @rows[index].opens_at = left }
-    if first.opener is some(index) { @rows[index].opens_at = right }
-  }
+  (columns[left].opener, columns[right].opener) = (second.opener, first.opener)
+  if second.opener is some(index) { rows[index].opens_at = left }
+  if first.opener is some(index) { rows[index].opens_at = right }
+}
 
-  // The same goes for the closers, from the other side.
-  var closers_move = true
-  if second.closer is some(outer) and @rows[outer].bits.has(first.bit) {
-    closers_move = false
-    if first.closer is some(inner) {
-      closers_move = @rows[outer].opens_at < @rows[inner].opens_at
-      if closers_move {
-        add_check(edit @rows, inner, outer)
-      } else {
-        add_check(edit @rows, outer, inner)
-      }
+// The same goes for the closers, from the other side.
+inline fn move_closers(edit rows: [Check], edit columns: [Column], left: Size) {
+  spec order = order_of(old columns)
+  proved require left + 1 < columns.size
+  proved require openers_are_right(rows, columns, swapped(order, left))
+  proved require closers_are_right(rows, columns, order)
+  claim order_of(columns) == order
+  claim openers_are_right(rows, columns, swapped(order, left))
+  claim closers_are_right(rows, columns, swapped(order, left))
+
+  right = left + 1
+  (first, second) = (columns[left], columns[right])
+  if second.closer is some(outer) and rows[outer].bits.has(first.bit) {
+    inner = first.closer else return
+    if rows[outer].opens_at > rows[inner].opens_at {
+      add_check(edit rows, outer, inner)
+      return
     }
+
+    add_check(edit rows, inner, outer)
   }
 
-  if closers_move {
-    (@columns[left].closer, @columns[right].closer) = (second.closer, first.closer)
-    if second.closer is some(index) { @rows[index].closes_at = left }
-    if first.closer is some(index) { @rows[index].closes_at = right }
-  }
+  (columns[left].closer, columns[right].closer) = (second.closer, first.closer)
+  if second.closer is some(index) { rows[index].closes_at = left }
+  if first.closer is some(index) { rows[index].closes_at = right }
 }
