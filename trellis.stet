@@ -6,15 +6,20 @@ pub module
 
 import big { Nat }
 import bitset { BitSet }
-import ./internal/checks { Checks }
+import ./internal/checks { Checks, meets, meets_all }
 import ./internal/search
 import ./internal/sections { Section }
 import ./internal/sizes
 import ./internal/viterbi { CostTable }
 import ./internal/weights
+import ./internal/words { has_one, is_word, meets_matrix, meets_row }
 
 // The words that meet every check of a parity-check matrix.
 pub type Code { checks: Checks }
+
+pub spec fn Code.is_codeword(self, word: [u8]) -> Bool {
+  is_word(word, @checks.columns.size) and meets_all(word, @checks.rows)
+}
 
 // Rows and columns count from 1.
 pub type MatrixError = empty | uneven_row(row: Int) | not_a_bit(row: Int, column: Int)
@@ -31,6 +36,15 @@ MatrixError is Shown {
 
 // Takes the rows of a parity-check matrix. They needn't be independent.
 pub fn Code.new(rows: [List<u8>]) -> Code fails MatrixError {
+  claim succeeds
+    == (rows.size > 0 and rows[0].size > 0 and every row in rows { is_word(row, rows[0].size) })
+
+  claim if succeeds {
+    result.length() == rows[0].size and every word: List<u8> {
+      result.is_codeword(word) == (is_word(word, rows[0].size) and meets_matrix(word, rows))
+    }
+  }
+
   if rows.is_empty() or rows[0].is_empty() { fail :empty }
   for index, row in rows {
     if row.find_where(bit => bit > 1) is some(at) { fail :not_a_bit(index + 1, at + 1) }
@@ -69,8 +83,13 @@ pub fn Code.has(self, word: [u8]) -> Bool {
 }
 
 fn ones_of(word: [u8]) -> BitSet {
+  claim every at: Int { result.has(at) == has_one(word, at) }
+  claim every other: List<u8> { meets(other, result) == meets_row(other, word) }
+
   var ones = BitSet.new()
   for at, bit in word {
+    invariant every other: Int { ones.has(other) == (other < at and has_one(word, other)) }
+
     if bit == 1 { ones.add(at) }
   }
 
@@ -103,6 +122,10 @@ pub type Plan {
 }
   claim @states == sizes.states_in(@widths)
 
+pub spec fn Plan.is_codeword(self, word: [u8]) -> Bool {
+  is_word(word, @checks.columns.size) and meets_all(word, @checks.rows)
+}
+
 // Chooses a bit order, and measures its trellis. The memory that this takes depends only on the
 // size of the matrix.
 pub fn Code.plan(self, options: Options = Options {}) -> Plan fails TooManyStates {
@@ -113,6 +136,9 @@ pub fn Code.plan(self, options: Options = Options {}) -> Plan fails TooManyState
   }
 
   claim if in_own_order <= options.max_states { succeeds }
+  claim if succeeds {
+    every word: List<u8> { result.is_codeword(word) == @is_codeword(word) }
+  }
 
   // The search only proposes an order. It's kept if an exact count shows that it's better.
   found = search.narrowest(@checks, options.order_tries)
@@ -134,7 +160,11 @@ fn plan_within(checks: Checks, max_states: StateLimit) -> Plan? {
 }
 
 // Which of the caller's bits is read between each layer and the next.
-pub fn Plan.order(self) -> List<Size> { @checks.columns.map(column => column.bit) }
+pub fn Plan.order(self) -> List<Size> {
+  claim is_permutation(result.map(bit => Int(bit)), range_list(0, @checks.columns.size))
+
+  @checks.columns.map(column => column.bit)
+}
 
 // A layered graph with one path for each codeword. The states of a layer are numbered from 0, and
 // the first and last layers have only state 0.

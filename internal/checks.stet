@@ -5,7 +5,10 @@
 // form, no two checks open at the same position and no two close at the same position. That makes
 // them independent, and leaves as few as possible open between any two positions.
 
+part proofs/checks
+
 import bitset { BitSet }
+import ./words { has_one }
 
 pub type Check {
   pub readonly bits: BitSet,
@@ -62,21 +65,51 @@ pub spec fn closers_are_right(rows: [Check], columns: [Column], order: [Int]) ->
     }
 }
 
+// Whether a check has an odd number of a word's ones, among these bits.
+pub spec fn is_odd(check: BitSet, word: [u8], bits: [Int]) -> Bool {
+  bits.count(bit => has_one(word, bit) and is_in(check, bit)) % 2 == 1
+}
+
+pub spec fn is_in(check: BitSet, bit: Int) -> Bool {
+  0 <= bit <= Int.max_value() and check.has(bit)
+}
+
+pub spec fn meets(word: [u8], check: BitSet) -> Bool {
+  opaque
+  not is_odd(check, word, range_list(0, word.size))
+}
+
+pub spec fn meets_all(word: [u8], checks: [Check]) -> Bool {
+  every check in checks { meets(word, check.bits) }
+}
+
+pub spec fn are_same_code(a: [Check], b: [Check]) -> Bool {
+  every word: List<u8> { meets_all(word, a) == meets_all(word, b) }
+}
+
 // Adds rows to each other until they're in minimal-span form, and drops those that cancel out.
 pub fn reduce(length: Size, take rows: List<BitSet>) -> Checks {
   claim order_of(result.columns) == range_list(0, length)
+  claim every word: List<u8> {
+    meets_all(word, result.rows) == every row in rows { meets(word, row) }
+  }
 
   var columns = List.filled_by(length, bit => Column { bit })
   var checks = List<Check>()
-  for row in take rows {
+  for done, row in take rows {
     invariant is_half_reduced(checks, columns, length, length)
+    invariant every word: List<u8> {
+      meets_all(word, checks) == every index in 0..done { meets(word, (old rows)[index]) }
+    }
 
     add_row(edit checks, edit columns, row)
   }
 
+  spec opened = checks
+
   // Adding a check that opens later doesn't move where this one opens, so go from the end.
   for position in reverse 0..length {
-    invariant is_half_reduced(checks, columns, length, position)
+    invariant is_half_reduced(checks, columns, length, position) and are_same_code(checks, opened)
 
     find_closing(edit checks, edit columns, position)
   }
@@ -110,28 +143,40 @@ fn add_row(edit checks: List<Check>, edit columns: [Column], take row: BitSet) {
   spec length = (old columns).size
   proved require is_half_reduced(checks, columns, length, length)
   claim is_half_reduced(checks, columns, length, length)
+  claim every word: List<u8> {
+    meets_all(word, checks) == (meets_all(word, old checks) and meets(word, row))
+  }
 
   var bits = row
   while bits.first_from(0) is some(first) {
+    invariant every word: List<u8> {
+      if meets_all(word, checks) { meets(word, bits) == meets(word, old row) }
+    }
+
     if columns[first].opener is some(other) {
+      spec before = bits
       bits.toggle_all(checks[other].bits)
+      proof sums_are_met_alike(bits, before, checks[other].bits)
     } else {
       columns[first].opener = checks.size
       checks.push(Check { bits, opens_at: first, closes_at: first })
       return
     }
   }
+
+  proof empty_check_is_met(bits)
 }
 
 // Adds checks to the one that opens here, until it closes where none of them does.
 fn find_closing(edit checks: [Check], edit columns: [Column], position: Size) {
   spec length = (old columns).size
   proved require position < length and is_half_reduced(checks, columns, length, position + 1)
-  claim is_half_reduced(checks, columns, length, position)
+  claim is_half_reduced(checks, columns, length, position) and are_same_code(checks, old checks)
 
   index = columns[position].opener else return
   for last in reverse position..columns.size {
     invariant columns == old columns and is_half_reduced(checks, columns, length, position + 1)
+    invariant are_same_code(checks, old checks)
     invariant every later in last..length { not checks[index].bits.has(later) }
 
     if not checks[index].bits.has(last) { continue }
@@ -156,7 +201,10 @@ fn add_check(edit checks: [Check], from: Size, to: Size) {
     checks[to].bits.has(bit) == ((old checks)[to].bits.has(bit) != (old checks)[from].bits.has(bit))
   }
 
+  claim are_same_code(checks, old checks)
+
   checks.edit_two(from, to, (edit source, edit target) => target.bits.toggle_all(source.bits))
+  proof sums_are_met_alike(checks[to].bits, (old checks)[to].bits, (old checks)[from].bits)
 }
 
 pub fn Checks.dimension(self) -> Size { @columns.size - @rows.size }
@@ -182,6 +230,8 @@ pub fn Checks.widths(self) -> List<Size> {
 pub fn Checks.swap_with_next(edit self, left: Size) {
   require left + 1 < @columns.size
 
+  claim @columns.size == old @columns.size and are_same_code(@rows, old @rows)
+
   spec order = order_of(@columns)
   move_openers(edit @rows, edit @columns, left)
   move_closers(edit @rows, edit @columns, left)
@@ -202,7 +252,7 @@ inline fn move_openers(edit rows: [Check], edit columns: [Column], left: Size) {
   spec order = order_of(old columns)
   proved require left + 1 < columns.size
   proved require openers_are_right(rows, columns, order) and closers_are_right(rows, columns, order)
-  claim order_of(columns) == order
+  claim order_of(columns) == order and are_same_code(rows, old rows)
   claim openers_are_right(rows, columns, swapped(order, left))
   claim closers_are_right(rows, columns, order)
 
@@ -229,7 +279,7 @@ inline fn move_closers(edit rows: [Check], edit columns: [Column], left: Size) {
   proved require left + 1 < columns.size
   proved require openers_are_right(rows, columns, swapped(order, left))
   proved require closers_are_right(rows, columns, order)
-  claim order_of(columns) == order
+  claim order_of(columns) == order and are_same_code(rows, old rows)
   claim openers_are_right(rows, columns, swapped(order, left))
   claim closers_are_right(rows, columns, swapped(order, left))
 

@@ -3,7 +3,7 @@
 
 import math
 import random
-import ./checks { Checks }
+import ./checks { Checks, are_same_code }
 
 // How much a try may add to the number of states, as a fraction. It falls to 0 by the last try.
 const starting_slack = 0.2
@@ -18,6 +18,8 @@ type Walk { checks: Checks, widths: List<Size> }
 // Returns the same code in the narrowest order that it met. The seed is fixed, so the same matrix
 // always gets the same order.
 pub fn narrowest(start: Checks, tries: Size) -> Checks {
+  claim result.columns.size == start.columns.size and are_same_code(result.rows, start.rows)
+
   var walk = Walk { checks: start, widths: start.widths() }, rng = random.new(0)
   var states = walk.states()
   var best = start, fewest = states
