@@ -6,9 +6,9 @@ pub module
 
 import big { Nat }
 import bitset { BitSet }
-import ./internal/checks { Checks, meets, meets_all }
+import ./internal/checks { Checks, meets, meets_all, order_of }
 import ./internal/search
-import ./internal/sections { Section }
+import ./internal/sections { Section, are_chained, bits_read, has_path }
 import ./internal/sizes
 import ./internal/viterbi { CostTable }
 import ./internal/weights
@@ -120,7 +120,7 @@ pub type Plan {
   pub readonly widths: List<Size>,
   pub readonly states: Size,
 }
-  claim @states == sizes.states_in(@widths)
+  claim @checks.has_widths(@widths) and @states == sizes.states_in(@widths)
 
 pub spec fn Plan.is_codeword(self, word: [u8]) -> Bool {
   is_word(word, @checks.columns.size) and meets_all(word, @checks.rows)
@@ -169,6 +169,20 @@ pub fn Plan.order(self) -> List<Size> {
 // A layered graph with one path for each codeword. The states of a layer are numbered from 0, and
 // the first and last layers have only state 0.
 pub type Trellis { pub readonly plan: Plan, sections: List<Section>, costs: CostTable }
+  claim are_chained(@sections, @plan.widths)
+  claim bits_read(@sections) == order_of(@plan.checks.columns)
+  claim every word: List<u8> {
+    if word.size == @sections.size {
+      has_path(@sections, word) == meets_all(word, @plan.checks.rows)
+    }
+  }
+
+// Where a word's edges lead in this layer, or none if one of them is missing.
+pub spec fn Trellis.state_at(self, word: [u8], layer: Int) -> u32? {
+  require 0 <= layer < @plan.widths.size
+
+  sections.state_at(@sections, word, layer)
+}
 
 // The size of the table that `build` allocates, and that each call of `decode` reuses.
 pub fn Plan.decoding_bytes(self) -> Size { viterbi.table_bytes(@widths) }
@@ -177,6 +191,8 @@ pub fn Plan.decoding_bytes(self) -> Size { viterbi.table_bytes(@widths) }
 pub fn Plan.counting_bytes(self) -> i128 { weights.working_bytes(@widths, @checks.dimension()) }
 
 pub fn Plan.build(self) -> Trellis {
+  claim identical(result.plan, self)
+
   Trellis { plan: self, sections: sections.from_checks(@checks), costs: CostTable.new(@widths) }
 }
 
@@ -186,6 +202,8 @@ pub type Bit = sections.Bit
 // Returns a state of the next layer, or none if no codeword goes that way.
 pub fn Trellis.next(self, layer: Size, state: u32, bit: Bit) -> u32? {
   require layer < @sections.size, state >> @plan.widths[layer] == 0
+
+  claim if result is some(reached) { reached >> @plan.widths[layer + 1] == 0 }
 
   @sections[layer].next(state, bit)
 }

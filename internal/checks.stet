@@ -220,9 +220,17 @@ pub fn Column.growth(self) -> Int { Int(@opener is not none) - Int(@closer is no
 // The number of checks that are open in each layer. Layer i lies just before position i, and
 // there's one more after the last position.
 pub fn Checks.widths(self) -> List<Size> {
+  claim @has_widths(result)
+
   var widths: List<Size> = [0]
   for position, column in @columns { widths.push(widths[position] + column.growth()) }
   widths
+}
+
+pub spec fn Checks.has_widths(self, widths: [Size]) -> Bool {
+  widths.size == @columns.size + 1 and widths[0] == 0 and every position, column in @columns {
+    widths[position + 1] == widths[position] + column.growth()
+  }
 }
 
 // Exchanges the bits at this position and the next, and restores minimal-span form. That takes at

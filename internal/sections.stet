@@ -4,7 +4,10 @@
 // slots are sorted so that the next check to close is in the top one. Closing a check then keeps
 // just the lower half of the states, which are those where its parity is even.
 
-import ./checks { Checks }
+part proofs/sections
+
+import ./checks { Checks, is_odd, meets, meets_all, order_of }
+import ./words { has_one }
 
 pub type Bit = u8 where it <= 1
 pub type Width = Int where 0 <= it <= 31
@@ -25,31 +28,117 @@ pub data Section {
   kind: Kind,
 }
 
+// The section can come after a layer of this width.
+pub spec fn Section.follows(self, before: Int) -> Bool {
+  0 <= before <= 31 and @flips >> before == 0 and match @kind {
+    :merges => before - 1 <= @width <= before
+    :opens(slot) => before <= @width <= before + 1 and slot < @width
+    :always_zero => @width == before
+  }
+}
+
+// The sections join layers of these widths, and read each of the caller's bits once.
+pub spec fn are_chained(sections: [Section], widths: [Size]) -> Bool {
+  widths.size == sections.size + 1
+    and widths[0] == 0
+    and widths[sections.size] == 0
+    and (every position, section in sections {
+      section.follows(widths[position]) and section.width == widths[position + 1]
+    })
+    and is_permutation(bits_read(sections), range_list(0, sections.size))
+}
+
+pub spec fn bits_read(sections: [Section]) -> [Int] {
+  claim result.size == sections.size
+  claim every position in 0..sections.size { result[position] == sections[position].bit }
+
+  sections.map(section => Int(section.bit))
+}
+
+pub spec fn Section.label(self, word: [u8]) -> Bit {
+  if has_one(word, @bit) { 1 } else { 0 }
+}
+
+// Where a word's edges lead in this layer, or none if one of them is missing.
+pub spec fn state_at(sections: [Section], word: [u8], layer: Int) -> u32? {
+  require 0 <= layer <= sections.size
+
+  if layer == 0 { return 0 }
+  section = sections[layer - 1]
+  section.next(try state_at(sections, word, layer - 1), section.label(word))
+}
+
+pub spec fn has_path(sections: [Section], word: [u8]) -> Bool {
+  state_at(sections, word, sections.size) == 0
+}
+
 pub fn from_checks(checks: Checks) -> List<Section> {
+  claim every widths: List<Size> {
+    if checks.has_widths(widths) { are_chained(result, widths) }
+  }
+
+  claim bits_read(result) == order_of(checks.columns)
+  claim every word: List<u8> {
+    if word.size == result.size { has_path(result, word) == meets_all(word, checks.rows) }
+  }
+
   var sections = List<Section>(), slots = List<Size>()
-  for position, column in checks.columns {
-    var flips: u32 = 0
-    for slot, index in slots {
-      if checks.rows[index].bits.has(column.bit) { flips |= u32(1) << slot }
-    }
+  spec var layers: List<List<Size>> = [[]]
+  for position in 0..checks.columns.size {
+    invariant sections.size == position and are_made_from(checks, sections, layers)
+    invariant slots == layers[position]
 
-    var kind = Kind.merges
-    if column.opener is some(index) {
-      closes_at = checks.rows[index].closes_at
-      slot = slots.count(other => checks.rows[other].closes_at > closes_at)
-      slots.insert(slot, index)
-      kind = if closes_at == position { :always_zero } else { :opens(slot) }
-    }
+    sections.push(next_section(checks, position, edit slots))
+    spec layers = layers + [slots]
+  }
 
-    if column.closer is not none { slots.pop() }
-    sections.push(Section { bit: column.bit, flips, width: slots.size, kind })
+  prove every word: List<u8> {
+    if word.size == sections.size { has_path(sections, word) == meets_all(word, checks.rows) }
+  } by {
+    paths_are_codewords(checks, sections, layers, word)
+  }
+
+  prove every widths: List<Size> {
+    if checks.has_widths(widths) { are_chained(sections, widths) }
+  } by {
+    layers_have_the_widths(checks, sections, layers, widths)
   }
 
   sections
 }
 
+// Takes the checks that are in the slots before this position, and leaves those that are after it.
+fn next_section(checks: Checks, position: Size, edit slots: List<Size>) -> Section {
+  proved require position < checks.columns.size and are_open(checks, position, slots)
+  claim are_open(checks, position + 1, slots)
+  claim is_made_from(checks, position, result, old slots, slots)
+
+  column = checks.columns[position]
+  var flips: u32 = 0
+  for slot, index in slots {
+    invariant every other in 0..32 {
+      has_bit32(flips, other) == (other < slot and checks.rows[slots[other]].bits.has(column.bit))
+    }
+
+    if checks.rows[index].bits.has(column.bit) { flips |= u32(1) << slot }
+  }
+
+  var kind = Kind.merges
+  if column.opener is some(index) {
+    closes_at = checks.rows[index].closes_at
+    slot = slots.count(other => checks.rows[other].closes_at > closes_at)
+    proof later_closers_are_below(checks, slots, closes_at)
+    slots.insert(slot, index)
+    kind = if closes_at == position { :always_zero } else { :opens(slot) }
+  }
+
+  if column.closer is not none { slots.pop() }
+  Section { bit: column.bit, flips, width: slots.size, kind }
+}
+
 // Returns where the edge with this bit leads, or none if the bit would leave a check unmet.
 pub fn Section.next(self, state: u32, bit: Bit) -> u32? {
+  claim never panics
   claim if result is some(reached) { reached >> @width == 0 }
 
   parities = state ^ (@flips * bit)
@@ -64,6 +153,8 @@ pub fn Section.next(self, state: u32, bit: Bit) -> u32? {
 
 // Returns where the edge with this bit into a state comes from, if there's such an edge.
 pub fn Section.previous(self, state: u32, bit: Bit) -> u32? {
+  claim never panics
+
   match @kind {
     :merges => state ^ (@flips * bit)
     :opens(slot) => {
@@ -96,13 +187,4 @@ pub fn remove_slot(state: u32, slot: Slot) -> u32 {
 fn insert_slot(state: u32, slot: Slot, bit: Bit) -> u64 {
   below = (u64(1) << slot) - 1
   ((u64(state) & ~below) << 1) | (u64(bit) << slot) | (u64(state) & below)
-}
-
-proof fn slots_round_trip(narrow: u32, slot: Slot, bit: Bit, wide: u32) {
-  claim (insert_slot(narrow, slot, bit) == u64(wide))
-    == ((wide >> slot) & 1 == bit and remove_slot(wide, slot) == narrow) by bits
-}
-
-proof fn flips_round_trip(before: u32, flips: u32, after: u32) {
-  claim (before ^ flips == after) == (after ^ flips == before) by bits
 }
