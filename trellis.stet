@@ -169,7 +169,7 @@ pub fn Plan.order(self) -> List<Size> {
 // A layered graph with one path for each codeword. The states of a layer are numbered from 0, and
 // the first and last layers have only state 0.
 pub type Trellis { pub readonly plan: Plan, sections: List<Section>, costs: CostTable }
-  claim are_chained(@sections, @plan.widths)
+  claim are_chained(@sections, @plan.widths) and @costs.widths == @plan.widths
   claim bits_read(@sections) == order_of(@plan.checks.columns)
   claim every word: List<u8> {
     if word.size == @sections.size {
@@ -192,6 +192,7 @@ pub fn Plan.counting_bytes(self) -> i128 { weights.working_bytes(@widths, @check
 
 pub fn Plan.build(self) -> Trellis {
   claim identical(result.plan, self)
+  claim if @decoding_bytes() returns told { result.costs.bytes() == told }
 
   Trellis { plan: self, sections: sections.from_checks(@checks), costs: CostTable.new(@widths) }
 }

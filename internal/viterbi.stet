@@ -5,10 +5,21 @@
 // path too. It joins the best one for the last time at some state, along the edge that lost there,
 // and before that edge it's as cheap as it can be. So it's the detour that lost by the least.
 
-import ./sections { Bit, Section, Slot, remove_slot }
+part proofs/forward
+
+import ./sections { Bit, Section, Slot, Width, are_chained, bits_read, remove_slot }
+import ./words { confidence_at, total_magnitude }
 
 // The least cost of reaching each state, a layer at a time. Layer i begins at starts[i].
-pub type CostTable { costs: List<i32>, starts: List<Size> }
+pub type CostTable {
+  costs: List<i32>,
+  starts: List<Size>,
+  pub readonly widths: ProofOnly<List<Size>>,
+}
+  claim are_laid_out(@starts, @widths) and @costs.size == @starts[@widths.size]
+  claim @costs.size == 0 or @costs[0] == 0
+
+pub spec fn CostTable.bytes(self) -> Int { 4 * @costs.size }
 
 pub data Path { word: List<u8>, cost: Int }
 
@@ -21,16 +32,39 @@ const lanes = 8
 // A narrow layer is padded to a whole block. No real state's cost depends on the padding.
 fn layer_size(width: Size) -> Size { max(1 << width, lanes) }
 
-pub fn table_bytes(widths: [Size]) -> Size { 4 * widths.sum(width => layer_size(width)) }
+pub fn table_bytes(widths: [Size]) -> Size {
+  claim result == 4 * padded_states(widths)
 
-pub fn CostTable.new(widths: [Size]) -> CostTable {
-  var starts: List<Size> = [0]
-  for layer, width in widths { starts.push(starts[layer] + layer_size(width)) }
-  CostTable { costs: List.filled(starts[widths.size], i32(0)), starts }
+  4 * widths.sum(width => layer_size(width))
 }
 
-// The confidences' magnitudes have to add up to a number that fits in an i32.
+pub spec fn padded_states(widths: [Size]) -> Int { widths.sum(width => max(1 << width, lanes)) }
+
+pub fn CostTable.new(widths: [Size]) -> CostTable {
+  claim result.widths == widths and result.bytes() == 4 * padded_states(widths)
+
+  var starts: List<Size> = [0]
+  for layer, width in widths {
+    invariant are_laid_out(starts, widths[..layer])
+      and starts[layer] == padded_states(widths[..layer])
+
+    starts.push(starts[layer] + layer_size(width))
+  }
+
+  CostTable { costs: List.filled(starts[widths.size], i32(0)), starts, widths: proof_only(widths) }
+}
+
+// There's a confidence for each section, and any sum of them fits in an i32.
+pub spec fn can_decode(sections: [Section], widths: [Size], confidences: [i32]) -> Bool {
+  are_chained(sections, widths)
+    and confidences.size == sections.size
+    and total_magnitude(confidences) <= i32.max_value()
+}
+
 pub fn CostTable.two_cheapest(edit self, sections: [Section], confidences: [i32]) -> (Path, Path?) {
+  proved require can_decode(sections, @widths, confidences)
+  claim @widths == old @widths
+
   @fill(sections, confidences)
   cost = Int(@costs[@starts[sections.size]])
   var word = List.filled(sections.size, u8(0))
@@ -45,17 +79,27 @@ pub fn CostTable.two_cheapest(edit self, sections: [Section], confidences: [i32]
 }
 
 simd fn CostTable.fill(edit self, sections: [Section], confidences: [i32]) {
+  spec graph = Graph { sections, widths: old @widths, confidences }
+  proved require can_decode(sections, @widths, confidences)
   claim never allocates
+  claim @widths == old @widths and graph.is_filled(@costs, @starts, sections.size)
 
   for position, section in sections {
+    invariant @costs.size == old @costs.size and graph.is_filled(@costs, @starts, position)
+
     (start, middle, end) = (@starts[position], @starts[position + 1], @starts[position + 2])
+    spec before = @costs
     advance(section, confidences[section.bit], @costs[start..middle], edit @costs[middle..end])
+    proof advancing_fills_a_layer(graph, before, @costs, @starts, position)
   }
 }
 
 // Works out one layer's costs from those of the layer before. Each cost is a sum of different
 // confidences, so the wrapping additions below never wrap, and only save a guard in each lane.
 inline fn advance(section: Section, confidence: i32, before: [i32], edit after: [i32]) {
+  proved require after.size == max(1 << section.width, lanes)
+  claim is_advanced(section, confidence, before, after)
+
   match section.kind {
     :merges => merge(section.flips, confidence, before, edit after)
     :opens(slot) => fork(section.flips, slot, confidence, before, edit after)
@@ -64,21 +108,51 @@ inline fn advance(section: Section, confidence: i32, before: [i32], edit after: 
 }
 
 inline fn merge(flips: u32, confidence: i32, before: [i32], edit after: [i32]) {
+  proved require after.size <= 1 << 31
+  claim every state in 0..after.size / lanes * lanes {
+    after[state] == merged(flips, confidence, before, u32(state))
+  }
+
   for block in 0..after.size / lanes {
+    invariant every state in 0..block * lanes {
+      after[state] == merged(flips, confidence, before, u32(state))
+    }
+
     first = u32(block * lanes)
     by_zero = load(before, first)
     by_one = gather(before, first ^ flips, in_order)
     var costs = [i32(0); lanes]
     for lane in 0..lanes { costs[lane] = min(by_zero[lane], by_one[lane] +% confidence) }
+    prove every lane in 0..lanes {
+      costs[lane] == merged(flips, confidence, before, u32(first + lane))
+    } by {
+      flips_keep_blocks(first, u32(lane), flips)
+    }
+
     for lane in 0..lanes { after[block * lanes + lane] = costs[lane] }
   }
 }
 
 inline fn fork(flips: u32, slot: Slot, confidence: i32, before: [i32], edit after: [i32]) {
+  proved require after.size <= 1 << 31
+  claim every state in 0..after.size / lanes * lanes {
+    after[state] == forked(flips, slot, confidence, before, u32(state))
+  }
+
   var offsets = [u32(0); lanes]
   for lane in 0..lanes { offsets[lane] = remove_slot(in_order[lane], slot) }
+  prove every lane in 0..lanes {
+    offsets[lane] == remove_slot(u32(lane), slot) and offsets[lane] < lanes
+  } by {
+    slots_keep_blocks(0, u32(lane), flips, slot)
+  }
+
   opened = u32(1) << slot
   for block in 0..after.size / lanes {
+    invariant every state in 0..block * lanes {
+      after[state] == forked(flips, slot, confidence, before, u32(state))
+    }
+
     first = u32(block * lanes)
     from = remove_slot(first, slot)
     by_zero = gather(before, from, offsets)
@@ -87,6 +161,12 @@ inline fn fork(flips: u32, slot: Slot, confidence: i32, before: [i32], edit afte
     for lane in 0..lanes {
       is_one = (first | in_order[lane]) & opened != 0
       costs[lane] = if is_one { by_one[lane] +% confidence } else { by_zero[lane] }
+    }
+
+    prove every lane in 0..lanes {
+      costs[lane] == forked(flips, slot, confidence, before, u32(first + lane))
+    } by {
+      slots_keep_blocks(first, u32(lane), flips, slot)
     }
 
     for lane in 0..lanes { after[block * lanes + lane] = costs[lane] }
@@ -98,10 +178,17 @@ const in_order: [u32; lanes] = [0, 1, 2, 3, 4, 5, 6, 7]
 // Returns the costs of the states `state ^ offset`. The offsets are less than 8, so those states
 // are all in one block, and this is one load and one shuffle.
 inline fn gather(layer: [i32], state: u32, offsets: [u32; lanes]) -> [i32; lanes] {
+  proved require every offset in offsets { offset < lanes }
+  claim every lane in 0..lanes { result[lane] == cost_at(layer, state ^ offsets[lane]) }
+
   block = load(layer, state & ~u32(lanes - 1))
   var costs = [i32(0); lanes]
   for lane in 0..lanes {
     costs[lane] = block[Int((state ^ offsets[lane]) & (lanes - 1))]
+  }
+
+  prove every lane in 0..lanes { costs[lane] == cost_at(layer, state ^ offsets[lane]) } by {
+    offsets_stay_in_block(state, offsets[lane])
   }
 
   costs
@@ -109,6 +196,8 @@ inline fn gather(layer: [i32], state: u32, offsets: [u32; lanes]) -> [i32; lanes
 
 inline fn load(layer: [i32], first: u32) -> [i32; lanes] {
   require Int(first) + lanes <= layer.size
+
+  claim every lane in 0..lanes { result[lane] == layer[first + lane] }
 
   var costs = [i32(0); lanes]
   for lane in 0..lanes { costs[lane] = layer[Int(first) + lane] }

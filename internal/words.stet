@@ -15,3 +15,9 @@ pub spec fn meets_row(word: [u8], row: [u8]) -> Bool {
 pub spec fn meets_matrix(word: [u8], matrix: [List<u8>]) -> Bool {
   every row in matrix { meets_row(word, row) }
 }
+
+pub spec fn confidence_at(confidences: [i32], at: Int) -> Int { confidences.get(at) else 0 }
+
+pub spec fn total_magnitude(confidences: [i32]) -> Int {
+  confidences.sum(confidence => confidence.abs())
+}

@@ -316,3 +316,25 @@ proof fn layers_have_the_widths(
   prove every layer in 0..widths.size { widths[layer] == layers[layer].size }
   prove bits_read(sections) == order_of(checks.columns)
 }
+
+pub proof fn edges_come_from_states(section: Section, before: Width, state: u32) {
+  require section.follows(before), state < 1 << section.width
+
+  spec from = if section.kind is :opens(slot) { remove_slot(state, slot) } else { state }
+  claim from < 1 << before and from ^ section.flips < 1 << before
+
+  if section.kind is :opens(slot) { removing_narrows(state, slot, section.width) }
+  flips_stay_in_layer(from, section.flips, before)
+}
+
+proof fn removing_narrows(state: u32, slot: Slot, width: Width) {
+  require slot < width, state < 1 << width
+
+  claim remove_slot(state, slot) < 1 << (width - 1) by bits
+}
+
+proof fn flips_stay_in_layer(state: u32, flips: u32, width: Width) {
+  require state < 1 << width, flips >> width == 0
+
+  claim state ^ flips < 1 << width by bits
+}
