@@ -2,8 +2,12 @@
 // its claims compare the answer with the user's own matrix. internal/words.stet defines their
 // terms.
 
-import ./internal/words { is_word, meets_matrix }
-import ./trellis { Code, MatrixError, Options, TooManyStates }
+import ./internal/words { is_word, meets_matrix, score_of }
+import ./trellis { Candidate, Code, DecodeError, Decoded, MatrixError, Options, TooManyStates }
+
+spec fn is_codeword(word: [u8], matrix: [List<u8>]) -> Bool {
+  matrix.size > 0 and is_word(word, matrix[0].size) and meets_matrix(word, matrix)
+}
 
 // A word and a state decide the next edge, so a word can't have two paths.
 pub fn has_path(matrix: [List<u8>], options: Options, word: List<u8>) -> Bool
@@ -20,4 +24,30 @@ pub fn has_path(matrix: [List<u8>], options: Options, word: List<u8>) -> Bool
   }
 
   state is not none
+}
+
+spec fn is_scored_codeword(candidate: Candidate, matrix: [List<u8>], confidences: [i32]) -> Bool {
+  is_codeword(candidate.word, matrix) and candidate.score == score_of(candidate.word, confidences)
+}
+
+pub fn decode(matrix: [List<u8>], options: Options, confidences: [i32]) -> Decoded
+    fails MatrixError | TooManyStates | DecodeError {
+  claim if succeeds { is_scored_codeword(result.best, matrix, confidences) }
+  claim if succeeds and result.runner_up is some(second) {
+    is_scored_codeword(second, matrix, confidences) and second.word != result.best.word
+  }
+
+  // No codeword beats the best one, and no other beats the runner-up.
+  claim if succeeds {
+    every word: List<u8> {
+      if is_codeword(word, matrix) {
+        score_of(word, confidences) <= result.best.score
+          and (word == result.best.word
+            or result.runner_up is some(second) and score_of(word, confidences) <= second.score)
+      }
+    }
+  }
+
+  var graph = Code.new(matrix).plan(options).build()
+  graph.decode(confidences)
 }

@@ -12,7 +12,7 @@ import ./internal/sections { Section, are_chained, bits_read, has_path }
 import ./internal/sizes
 import ./internal/viterbi { CostTable }
 import ./internal/weights
-import ./internal/words { has_one, is_word, meets_matrix, meets_row }
+import ./internal/words { has_one, is_word, meets_matrix, meets_row, score_of }
 
 // The words that meet every check of a parity-check matrix.
 pub type Code { checks: Checks }
@@ -240,6 +240,27 @@ pub fn Trellis.decode(edit self, confidences: [i32]) -> Decoded fails DecodeErro
     == (confidences.size == old @sections.size
       and confidences.sum(confidence => confidence.abs()) <= max_total_confidence)
 
+  claim identical(@plan, old @plan)
+  claim if succeeds {
+    @plan.is_codeword(result.best.word)
+      and result.best.score == score_of(result.best.word, confidences)
+  }
+
+  claim if succeeds and result.runner_up is some(second) {
+    @plan.is_codeword(second.word)
+      and second.score == score_of(second.word, confidences)
+      and second.word != result.best.word
+      and second.score <= result.best.score
+  }
+
+  claim if succeeds {
+    every word: List<u8> {
+      if @plan.is_codeword(word) and word != result.best.word {
+        result.runner_up is some(second) and score_of(word, confidences) <= second.score
+      }
+    }
+  }
+
   if confidences.size != @sections.size { fail :wrong_length(confidences.size, @sections.size) }
   var magnitude = 0, zero_score = 0
   for confidence in confidences {
@@ -250,6 +271,14 @@ pub fn Trellis.decode(edit self, confidences: [i32]) -> Decoded fails DecodeErro
   if magnitude > max_total_confidence { fail :too_confident }
 
   // Each 1 turns a confidence that was added into one that's subtracted.
+  prove every word: List<u8> {
+    if word.size == confidences.size {
+      score_of(word, confidences) == zero_score - 2 * viterbi.cost_of(word, confidences)
+    }
+  } by {
+    viterbi.scores_follow_costs(word, confidences)
+  }
+
   (best, second) = @costs.two_cheapest(@sections, confidences)
   Decoded {
     best: Candidate { word: best.word, score: zero_score - 2 * best.cost },

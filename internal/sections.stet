@@ -7,7 +7,7 @@
 part proofs/sections
 
 import ./checks { Checks, is_odd, meets, meets_all, order_of }
-import ./words { has_one }
+import ./words { has_one, is_word }
 
 pub type Bit = u8 where it <= 1
 pub type Width = Int where 0 <= it <= 31

@@ -5,10 +5,13 @@
 // path too. It joins the best one for the last time at some state, along the edge that lost there,
 // and before that edge it's as cheap as it can be. So it's the detour that lost by the least.
 
-part proofs/forward
+part proofs/forward, proofs/backward
 
-import ./sections { Bit, Section, Slot, Width, are_chained, bits_read, remove_slot }
-import ./words { confidence_at, total_magnitude }
+import ./sections {
+  Bit, Section, Slot, Width, are_chained, bits_read, has_path, no_bit_is_read_twice, remove_slot,
+  state_at,
+}
+import ./words { confidence_at, has_one, is_word, score_of, total_magnitude }
 
 // The least cost of reaching each state, a layer at a time. Layer i begins at starts[i].
 pub type CostTable {
@@ -61,20 +64,60 @@ pub spec fn can_decode(sections: [Section], widths: [Size], confidences: [i32]) 
     and total_magnitude(confidences) <= i32.max_value()
 }
 
+// The sum of the confidences of a word's ones.
+pub spec fn cost_of(word: [u8], confidences: [i32]) -> Int {
+  range_list(0, word.size)
+    .sum(at => if has_one(word, at) { confidence_at(confidences, at) } else { 0 })
+}
+
+pub spec fn Path.is_through(self, sections: [Section], confidences: [i32]) -> Bool {
+  is_word(@word, sections.size)
+    and has_path(sections, @word)
+    and @cost == cost_of(@word, confidences)
+}
+
 pub fn CostTable.two_cheapest(edit self, sections: [Section], confidences: [i32]) -> (Path, Path?) {
   proved require can_decode(sections, @widths, confidences)
   claim @widths == old @widths
+  claim result.0.is_through(sections, confidences)
+  claim if result.1 is some(second) {
+    second.is_through(sections, confidences)
+      and second.word != result.0.word
+      and second.cost >= result.0.cost
+  }
 
+  claim every rival: List<u8> {
+    if is_word(rival, sections.size) and has_path(sections, rival) and rival != result.0.word {
+      result.1 is some(second) and cost_of(rival, confidences) >= second.cost
+    }
+  }
+
+  spec graph = Graph { sections, widths: @widths, confidences }
   @fill(sections, confidences)
   cost = Int(@costs[@starts[sections.size]])
   var word = List.filled(sections.size, u8(0))
-  detour = @trace_back(sections, confidences, 0, edit word) else return (Path { word, cost }, none)
+  cheapest = @trace_back(sections, confidences, sections.size, 0, edit word)
+  prove graph.has_layer(@costs, @starts[sections.size], sections.size)
+    and graph.has_state(sections.size, 0)
+  prove cost == graph.least_cost(sections.size, 0)
+  proof traced_word_is_cheapest(graph, word)
+  prove every rival: List<u8> {
+    if is_word(rival, sections.size) and has_path(sections, rival) and rival != word {
+      cheapest is some(detour) and cost_of(rival, confidences) >= cost + detour.extra_cost
+    }
+  } by {
+    no_rival_beats_the_detour(graph, word, cheapest, rival)
+  }
 
+  detour = cheapest else return (Path { word, cost }, none)
   var other = copy word
   section = sections[detour.position]
   other[section.bit] = detour.bit
   from = section.previous(detour.state, detour.bit) else panic("a detour is an edge")
-  _ = @trace_back(sections[..detour.position], confidences, from, edit other)
+  proof no_bit_is_read_twice(sections, @widths)
+  proof edges_join_states(graph, detour.position, detour.state, detour.bit)
+  _ = @trace_back(sections, confidences, detour.position, from, edit other)
+  proof detour_is_a_path(graph, word, detour, from, other)
   (Path { word, cost }, Path { word: other, cost: cost + detour.extra_cost })
 }
 
@@ -204,17 +247,38 @@ inline fn load(layer: [i32], first: u32) -> [i32; lanes] {
   costs
 }
 
-// Writes the bits of the cheapest path to a state of the layer that follows these sections. Returns
-// the cheapest detour from it, if any other path leads there.
+// Writes the bits of the cheapest path to a state of this layer. Returns the cheapest detour from
+// it, if any other path leads there.
 fn CostTable.trace_back(
   self,
   sections: [Section],
   confidences: [i32],
+  layer: Size,
   end: u32,
   edit word: [u8],
 ) -> Detour? {
+  spec graph = Graph { sections, widths: @widths, confidences }
+  proved require graph.is_valid() and graph.is_filled(@costs, @starts, sections.size)
+  proved require graph.has_state(layer, end) and is_word(word, sections.size)
+  claim is_word(word, sections.size) and graph.is_traced(word, layer, end, 0)
+  claim every later in layer..sections.size {
+    sections[later].label(word) == sections[later].label(old word)
+  }
+
+  claim graph.is_cheapest_detour(result, layer, end, 0)
+
+  proof no_bit_is_read_twice(sections, @widths)
   var state = end, cheapest: Detour? = none
-  for position, section in reverse sections {
+  for position, section in reverse sections[..layer] {
+    invariant state == graph.best_state(layer, end, position) and graph.has_state(position, state)
+    invariant is_word(word, sections.size) and graph.is_traced(word, layer, end, position)
+    invariant every later in layer..sections.size {
+      sections[later].label(word) == sections[later].label(old word)
+    }
+
+    invariant graph.is_cheapest_detour(cheapest, layer, end, position)
+
+    proof table_has_both_costs(graph, @costs, @starts, position, state)
     var bit: Bit = 0
     match section.kind {
       :merges => {
@@ -231,6 +295,8 @@ fn CostTable.trace_back(
       :always_zero => {}
     }
 
+    prove bit == graph.best_bit(position, state)
+    proof edges_join_states(graph, position, state, bit)
     word[section.bit] = bit
     state = section.previous(state, bit) else panic("the bit was chosen from the state's edges")
   }

@@ -21,3 +21,10 @@ pub spec fn confidence_at(confidences: [i32], at: Int) -> Int { confidences.get(
 pub spec fn total_magnitude(confidences: [i32]) -> Int {
   confidences.sum(confidence => confidence.abs())
 }
+
+// Adds the confidence of each bit that's 0, and subtracts that of each bit that's 1.
+pub spec fn score_of(word: [u8], confidences: [i32]) -> Int {
+  range_list(0, word.size).sum(at => {
+    if has_one(word, at) { -confidence_at(confidences, at) } else { confidence_at(confidences, at) }
+  })
+}

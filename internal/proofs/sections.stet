@@ -338,3 +338,29 @@ proof fn flips_stay_in_layer(state: u32, flips: u32, width: Width) {
 
   claim state ^ flips < 1 << width by bits
 }
+
+pub proof fn no_bit_is_read_twice(sections: [Section], widths: [Size]) {
+  require are_chained(sections, widths)
+
+  claim every section in sections { section.bit < sections.size }
+  claim every later in 0..sections.size {
+    every position in 0..later { sections[position].bit != sections[later].bit }
+  }
+
+  permutation_all(bits_read(sections), range_list(0, sections.size), bit => bit < sections.size)
+  permutation_distinct(bits_read(sections), range_list(0, sections.size), bit => bit)
+}
+
+pub proof fn labels_decide_the_word(sections: [Section], widths: [Size], a: [u8], b: [u8]) {
+  require are_chained(sections, widths), is_word(a, sections.size), is_word(b, sections.size)
+  require every section in sections { section.label(a) == section.label(b) }
+
+  claim a == b
+
+  permutation_all(
+    range_list(0, sections.size),
+    bits_read(sections),
+    at => has_one(a, at) == has_one(b, at),
+  )
+  prove every at in 0..a.size { a[at] == b[at] } by { prove range_list(0, sections.size)[at] == at }
+}
