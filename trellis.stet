@@ -8,7 +8,7 @@ import big { Nat }
 import bitset { BitSet }
 import ./internal/checks { Checks, meets, meets_all, order_of }
 import ./internal/search
-import ./internal/sections { Section, are_chained, bits_read, has_path }
+import ./internal/sections { Section, are_chained, bits_read, has_path, merges_in }
 import ./internal/sizes
 import ./internal/viterbi { CostTable }
 import ./internal/weights
@@ -171,6 +171,7 @@ pub fn Plan.order(self) -> List<Size> {
 pub type Trellis { pub readonly plan: Plan, sections: List<Section>, costs: CostTable }
   claim are_chained(@sections, @plan.widths) and @costs.widths == @plan.widths
   claim bits_read(@sections) == order_of(@plan.checks.columns)
+  claim merges_in(@sections) + @plan.checks.rows.size == @sections.size
   claim every word: List<u8> {
     if word.size == @sections.size {
       has_path(@sections, word) == meets_all(word, @plan.checks.rows)

@@ -55,6 +55,10 @@ pub spec fn bits_read(sections: [Section]) -> [Int] {
   sections.map(section => Int(section.bit))
 }
 
+pub spec fn merges_in(sections: [Section]) -> Int {
+  sections.count(section => section.kind is :merges)
+}
+
 pub spec fn Section.label(self, word: [u8]) -> Bit {
   if has_one(word, @bit) { 1 } else { 0 }
 }
@@ -78,6 +82,7 @@ pub fn from_checks(checks: Checks) -> List<Section> {
   }
 
   claim bits_read(result) == order_of(checks.columns)
+  claim merges_in(result) + checks.rows.size == result.size
   claim every word: List<u8> {
     if word.size == result.size { has_path(result, word) == meets_all(word, checks.rows) }
   }
@@ -92,6 +97,7 @@ pub fn from_checks(checks: Checks) -> List<Section> {
     spec layers = layers + [slots]
   }
 
+  proof other_sections_open_checks(checks, sections, layers, sections.size)
   prove every word: List<u8> {
     if word.size == sections.size { has_path(sections, word) == meets_all(word, checks.rows) }
   } by {

@@ -3,13 +3,17 @@
 // Each state of layer i has a row of i + 1 counts, one for each weight so far, and each count is a
 // fixed number of 64-bit limbs, lowest first. Only two layers are kept at a time.
 
-import big { Nat }
-import ./sections { Section }
+part proofs/limbs, proofs/rows
+
+import big { Nat, limbs_value, place_value, power }
+import ./sections { Section, are_chained, edges_come_from_states, merges_in }
 
 // No count is more than the number of codewords, which is 2^dimension.
 fn limbs_for(dimension: Size) -> Size { dimension / 64 + 1 }
 
 fn largest_layer(widths: [Size], dimension: Size) -> i128 {
+  claim if widths.size > 0 { result >= limbs_for(dimension) }
+
   var most: i128 = 0
   for layer, width in widths { most = max(most, i128(1 << width) * (layer + 1)) }
   most * limbs_for(dimension)
@@ -19,42 +23,182 @@ pub fn working_bytes(widths: [Size], dimension: Size) -> i128 {
   2 * 8 * largest_layer(widths, dimension)
 }
 
+// How many paths with this many ones lead to a state.
+pub spec fn paths_to(sections: [Section], layer: Int, state: u32, weight: Int) -> Int {
+  require 0 <= layer <= sections.size
+  claim result >= 0
+  claim if weight < 0 or weight > layer { result == 0 }
+
+  if layer == 0 {
+    return if state == 0 and weight == 0 { 1 } else { 0 }
+  }
+
+  section = sections[layer - 1]
+  (if section.previous(state, 0) is some(from) {
+    paths_to(sections, layer - 1, from, weight)
+  } else {
+    0
+  })
+    + if section.previous(state, 1) is some(from) {
+      paths_to(sections, layer - 1, from, weight - 1)
+    } else {
+      0
+    }
+}
+
 pub fn count(sections: [Section], widths: [Size], dimension: Size) -> List<Nat> {
+  proved require are_chained(sections, widths) and merges_in(sections) == dimension
+  claim result.size == widths.size
+  claim every weight, paths in result {
+    paths.value() == paths_to(sections, sections.size, 0, weight)
+  }
+
   limbs = limbs_for(dimension)
   size = Int(largest_layer(widths, dimension))
   var before = List.filled(size, u64(0)), after = List.filled(size, u64(0))
   before[0] = 1
-  for position, section in sections {
-    advance(section, before, edit after, (position + 1) * limbs, limbs)
+  proof big.fits_in_limbs(power(2, dimension), dimension + 1)
+  proof first_layer_has_one_path(sections, before, limbs)
+  for position in 0..sections.size {
+    invariant is_layer(before, sections, position, limbs)
+
+    advance(sections, position, before, edit after, limbs)
     swap(edit before, edit after)
   }
 
+  proof last_row_has_the_counts(sections, before, limbs)
   List.filled_by(widths.size, weight => Nat.from_limbs(before.chunk(weight, limbs)))
 }
 
-// Works out a layer from the one before, whose rows have `row_size` limbs. An edge with a 1 moves a
-// row up by one count.
-simd fn advance(section: Section, before: [u64], edit after: [u64], row_size: Size, limbs: Size) {
-  for state in 0..1 << section.width {
-    edit row = after.chunk(state, row_size + limbs)
-    match (section.previous(u32(state), 0), section.previous(u32(state), 1)) {
-      (some(by_zero), some(by_one)) => {
-        level = before.chunk(by_zero, row_size)
-        raised = before.chunk(by_one, row_size)
-        row[..limbs].copy_from(level[..limbs])
-        add_counts(level[limbs..], raised[..row_size - limbs], edit row[limbs..row_size], limbs)
-        row[row_size..].copy_from(raised[row_size - limbs..])
+// Works out the layer after a position from the one before it.
+simd fn advance(
+  sections: [Section],
+  position: Size,
+  before: [u64],
+  edit after: [u64],
+  limbs: Size,
+) {
+  proved require can_count(sections, limbs) and position < sections.size
+  proved require is_layer(before, sections, position, limbs)
+  claim never allocates
+  claim is_layer(after, sections, position + 1, limbs)
+
+  for state in 0..1 << sections[position].width {
+    invariant has_rows(after, sections, position + 1, limbs, state)
+
+    spec earlier = after
+    fill_row(
+      sections,
+      position,
+      u32(state),
+      before,
+      edit after.chunk(state, (position + 2) * limbs),
+      limbs,
+    )
+    proof writing_keeps_rows(earlier, after, sections, position + 1, limbs, state)
+  }
+}
+
+inline fn fill_row(
+  sections: [Section],
+  position: Size,
+  state: u32,
+  before: [u64],
+  edit row: [u64],
+  limbs: Size,
+) {
+  proved require can_count(sections, limbs) and position < sections.size
+  proved require is_layer(before, sections, position, limbs)
+  proved require state < 1 << sections[position].width and row.size == (position + 2) * limbs
+  claim is_row(row, sections, position + 1, limbs, state)
+
+  section = sections[position]
+  row_size = (position + 1) * limbs
+  proof sources_are_rows(before, sections, position, limbs, state)
+  match (section.previous(state, 0), section.previous(state, 1)) {
+    (some(by_zero), some(by_one)) => {
+      level = before.chunk(by_zero, row_size)
+      raised = before.chunk(by_one, row_size)
+      proof rows_cover_any_weight(level, sections, position, limbs, by_zero)
+      proof rows_cover_any_weight(raised, sections, position, limbs, by_one)
+      prove every weight in 1..row_size + 1 {
+        count_in(level, weight, limbs) + count_in(raised, weight - 1, limbs)
+          < place_value(2 * limbs)
+      } by {
+        counts_never_wrap(sections, limbs, position + 1, state, weight)
       }
-      (some(by_zero), none) => {
-        row[..row_size].copy_from(before.chunk(by_zero, row_size))
-        row[row_size..].fill(0)
-      }
-      (none, some(by_one)) => {
-        row[..limbs].fill(0)
-        row[limbs..].copy_from(before.chunk(by_one, row_size))
-      }
-      (none, none) => panic("every state has an edge into it")
+
+      merge_rows(level, raised, edit row, limbs)
     }
+    (some(by_zero), none) => {
+      level = before.chunk(by_zero, row_size)
+      proof rows_cover_any_weight(level, sections, position, limbs, by_zero)
+      keep_row(level, edit row, limbs)
+    }
+    (none, some(by_one)) => {
+      raised = before.chunk(by_one, row_size)
+      proof rows_cover_any_weight(raised, sections, position, limbs, by_one)
+      raise_row(raised, edit row, limbs)
+    }
+    (none, none) => panic("every state has an edge into it")
+  }
+}
+
+// An edge with a 0 leaves each count at its weight.
+inline fn keep_row(level: [u64], edit row: [u64], limbs: Size) {
+  proved require limbs >= 1 and level.size % limbs == 0 and row.size == level.size + limbs
+  claim every weight in 0..row.size {
+    count_in(row, weight, limbs) == count_in(level, weight, limbs)
+  }
+
+  row[..level.size].copy_from(level)
+  row[level.size..].fill(0)
+  prove row == level + row[level.size..]
+  prove every weight in 0..row.size {
+    count_in(row, weight, limbs) == count_in(level, weight, limbs)
+  } by {
+    joined_rows_keep_counts(level, row[level.size..], level.size / limbs, limbs, weight)
+    zeros_count_nothing(row[level.size..], weight - level.size / limbs, limbs)
+  }
+}
+
+// An edge with a 1 moves each count up by one weight.
+inline fn raise_row(raised: [u64], edit row: [u64], limbs: Size) {
+  proved require limbs >= 1 and row.size == raised.size + limbs
+  claim every weight in 0..row.size {
+    count_in(row, weight, limbs) == count_in(raised, weight - 1, limbs)
+  }
+
+  row[..limbs].fill(0)
+  row[limbs..].copy_from(raised)
+  prove row == row[..limbs] + raised
+  prove every weight in 0..row.size {
+    count_in(row, weight, limbs) == count_in(raised, weight - 1, limbs)
+  } by {
+    joined_rows_keep_counts(row[..limbs], raised, 1, limbs, weight)
+    zeros_count_nothing(row[..limbs], weight, limbs)
+  }
+}
+
+inline fn merge_rows(level: [u64], raised: [u64], edit row: [u64], limbs: Size) {
+  proved require can_merge(level, raised, limbs) and row.size == level.size + limbs
+  claim every weight in 0..row.size {
+    count_in(row, weight, limbs)
+      == count_in(level, weight, limbs) + count_in(raised, weight - 1, limbs)
+  }
+
+  top = level.size
+  proof overlapping_sums_fit(level, raised, limbs)
+  row[..limbs].copy_from(level[..limbs])
+  add_counts(level[limbs..], raised[..top - limbs], edit row[limbs..top], limbs)
+  spec sums = row[limbs..top]
+  row[top..].copy_from(raised[top - limbs..])
+  prove row == level[..limbs] + (sums + raised[top - limbs..])
+  prove every weight in 0..row.size {
+    count_in(row, weight, limbs)
+      == count_in(level, weight, limbs) + count_in(raised, weight - 1, limbs)
+  } by {
+    merged_counts_add(level, raised, sums, limbs, weight)
   }
 }
 
@@ -62,15 +206,27 @@ simd fn advance(section: Section, before: [u64], edit after: [u64], row_size: Si
 inline fn add_counts(a: [u64], b: [u64], edit sums: [u64], limbs: Size) {
   require a.size == sums.size, b.size == sums.size
 
+  proved require sums_fit(a, b, limbs)
+  claim are_sums(sums, a, b, limbs)
+
   if limbs == 1 {
     for at in 0..sums.size { sums[at] = a[at] +% b[at] }
+    proof single_limbs_add(sums, a, b)
     return
   }
 
   var carry: i128 = 0
   for at in 0..sums.size {
+    invariant carry == carry_into(a, b, at) and are_added(sums, a, b, at)
+
     sum = i128(a[at]) + b[at] + carry
     sums[at] = u64.wrap(sum)
     carry = sum >> 64
+  }
+
+  prove every weight in 0..sums.size {
+    count_in(sums, weight, limbs) == count_in(a, weight, limbs) + count_in(b, weight, limbs)
+  } by {
+    carries_stay_in_counts(sums, a, b, limbs, weight)
   }
 }

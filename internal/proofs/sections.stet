@@ -317,6 +317,32 @@ proof fn layers_have_the_widths(
   prove bits_read(sections) == order_of(checks.columns)
 }
 
+// Each section either merges or opens one check.
+proof fn other_sections_open_checks(
+  checks: Checks,
+  sections: [Section],
+  layers: [List<Size>],
+  layer: Int,
+) {
+  require are_made_from(checks, sections, layers), 0 <= layer <= sections.size
+
+  claim merges_in(sections[..layer]) + checks.rows.count(check => check.opens_at < layer) == layer
+
+  if layer > 0 {
+    other_sections_open_checks(checks, sections, layers, layer - 1)
+    if checks.columns[layer - 1].opener is some(index) {
+      count_differs_at(
+        checks.rows,
+        index,
+        check => check.opens_at < layer,
+        check => check.opens_at < layer - 1,
+      )
+    } else {
+      count_same(checks.rows, check => check.opens_at < layer, check => check.opens_at < layer - 1)
+    }
+  }
+}
+
 pub proof fn edges_come_from_states(section: Section, before: Width, state: u32) {
   require section.follows(before), state < 1 << section.width
 
