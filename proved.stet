@@ -2,7 +2,8 @@
 // its claims compare the answer with the user's own matrix. internal/words.stet defines their
 // terms.
 
-import ./internal/words { is_word, meets_matrix, score_of }
+import big { Nat }
+import ./internal/words { all_words, is_word, meets_matrix, score_of, weight_of }
 import ./trellis { Candidate, Code, DecodeError, Decoded, MatrixError, Options, TooManyStates }
 
 spec fn is_codeword(word: [u8], matrix: [List<u8>]) -> Bool {
@@ -50,4 +51,22 @@ pub fn decode(matrix: [List<u8>], options: Options, confidences: [i32]) -> Decod
 
   var graph = Code.new(matrix).plan(options).build()
   graph.decode(confidences)
+}
+
+pub fn count_by_weight(matrix: [List<u8>], options: Options) -> List<Nat>
+    fails MatrixError | TooManyStates {
+  claim if succeeds {
+    result.size == matrix[0].size + 1 and every weight, count in result {
+      count.value() == all_words(matrix[0].size)
+        .count(word => meets_matrix(word, matrix) and weight_of(word) == weight)
+    }
+  }
+
+  graph = Code.new(matrix).plan(options).build()
+  prove graph.plan.widths.size == matrix[0].size + 1
+  prove every word in all_words(matrix[0].size) {
+    graph.plan.is_codeword(word) == meets_matrix(word, matrix)
+  }
+
+  graph.count_by_weight()
 }

@@ -12,7 +12,9 @@ import ./internal/sections { Section, are_chained, bits_read, has_path, merges_i
 import ./internal/sizes
 import ./internal/viterbi { CostTable }
 import ./internal/weights
-import ./internal/words { has_one, is_word, meets_matrix, meets_row, score_of }
+import ./internal/words {
+  all_words, has_one, is_word, meets_matrix, meets_row, score_of, weight_of,
+}
 
 // The words that meet every check of a parity-check matrix.
 pub type Code { checks: Checks }
@@ -293,5 +295,12 @@ pub fn Trellis.decode(edit self, confidences: [i32]) -> Decoded fails DecodeErro
 
 // Returns how many codewords have no ones, how many have one, and so on up to the code's length.
 pub fn Trellis.count_by_weight(self) -> List<Nat> {
+  spec length = @plan.widths.size - 1
+  claim result.size == length + 1
+  claim every weight, count in result {
+    count.value()
+      == all_words(length).count(word => @plan.is_codeword(word) and weight_of(word) == weight)
+  }
+
   weights.count(@sections, @plan.widths, @plan.checks.dimension())
 }

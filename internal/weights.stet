@@ -3,10 +3,14 @@
 // Each state of layer i has a row of i + 1 counts, one for each weight so far, and each count is a
 // fixed number of 64-bit limbs, lowest first. Only two layers are kept at a time.
 
-part proofs/limbs, proofs/rows
+part proofs/limbs, proofs/rows, proofs/paths
 
 import big { Nat, limbs_value, place_value, power }
-import ./sections { Section, are_chained, edges_come_from_states, merges_in }
+import ./sections {
+  Bit, Section, are_chained, bits_read, both_ways_agree, edges_come_from_states, has_path,
+  labels_decide_the_word, merges_in, no_bit_is_read_twice, state_at,
+}
+import ./words { all_words, has_one, is_word, weight_of }
 
 // No count is more than the number of codewords, which is 2^dimension.
 fn limbs_for(dimension: Size) -> Size { dimension / 64 + 1 }
@@ -23,34 +27,12 @@ pub fn working_bytes(widths: [Size], dimension: Size) -> i128 {
   2 * 8 * largest_layer(widths, dimension)
 }
 
-// How many paths with this many ones lead to a state.
-pub spec fn paths_to(sections: [Section], layer: Int, state: u32, weight: Int) -> Int {
-  require 0 <= layer <= sections.size
-  claim result >= 0
-  claim if weight < 0 or weight > layer { result == 0 }
-
-  if layer == 0 {
-    return if state == 0 and weight == 0 { 1 } else { 0 }
-  }
-
-  section = sections[layer - 1]
-  (if section.previous(state, 0) is some(from) {
-    paths_to(sections, layer - 1, from, weight)
-  } else {
-    0
-  })
-    + if section.previous(state, 1) is some(from) {
-      paths_to(sections, layer - 1, from, weight - 1)
-    } else {
-      0
-    }
-}
-
 pub fn count(sections: [Section], widths: [Size], dimension: Size) -> List<Nat> {
   proved require are_chained(sections, widths) and merges_in(sections) == dimension
   claim result.size == widths.size
   claim every weight, paths in result {
-    paths.value() == paths_to(sections, sections.size, 0, weight)
+    paths.value() == all_words(sections.size)
+      .count(word => has_path(sections, word) and weight_of(word) == weight)
   }
 
   limbs = limbs_for(dimension)
@@ -67,6 +49,13 @@ pub fn count(sections: [Section], widths: [Size], dimension: Size) -> List<Nat> 
   }
 
   proof last_row_has_the_counts(sections, before, limbs)
+  prove every weight in 0..widths.size {
+    paths_to(sections, sections.size, 0, weight) == all_words(sections.size)
+      .count(word => has_path(sections, word) and weight_of(word) == weight)
+  } by {
+    whole_paths_are_words(sections, widths, weight)
+  }
+
   List.filled_by(widths.size, weight => Nat.from_limbs(before.chunk(weight, limbs)))
 }
 

@@ -28,3 +28,32 @@ pub spec fn score_of(word: [u8], confidences: [i32]) -> Int {
     if has_one(word, at) { -confidence_at(confidences, at) } else { confidence_at(confidences, at) }
   })
 }
+
+pub spec fn weight_of(word: [u8]) -> Int { range_list(0, word.size).count(at => has_one(word, at)) }
+
+pub spec fn all_words(length: Int) -> [List<u8>] {
+  require length >= 0
+  claim every word in result { is_word(word, length) }
+
+  if length == 0 { return [[]] }
+  all_words(length - 1).map(word => word + [0]) + all_words(length - 1).map(word => word + [1])
+}
+
+pub proof fn each_word_is_listed_once(word: [u8]) {
+  require is_word(word, word.size)
+
+  claim all_words(word.size).count(other => other == word) == 1
+
+  if word.last() is some(last) {
+    spec start = word[..word.size - 1]
+    each_word_is_listed_once(start)
+    endings_tell_words_apart(all_words(start.size), start, last, 0)
+    endings_tell_words_apart(all_words(start.size), start, last, 1)
+    prove word == start + [last]
+  }
+}
+
+proof fn endings_tell_words_apart(starts: [List<u8>], start: [u8], last: u8, ending: u8) {
+  claim starts.map(other => other + [ending]).count(other => other == start + [last])
+    == if ending == last { starts.count(other => other == start) } else { 0 }
+}
