@@ -8,7 +8,7 @@ import big { Nat }
 import bitset { BitSet }
 import ./internal/checks { Checks, meets, meets_all, order_of }
 import ./internal/search
-import ./internal/sections { Section, are_chained, bits_read, has_path, merges_in }
+import ./internal/sections { Section, are_chained, bits_read, has_path, is_spliced, merges_in }
 import ./internal/sizes
 import ./internal/viterbi { CostTable }
 import ./internal/weights
@@ -185,6 +185,38 @@ pub spec fn Trellis.state_at(self, word: [u8], layer: Int) -> u32? {
   require 0 <= layer < @plan.widths.size
 
   sections.state_at(@sections, word, layer)
+}
+
+// These two say that the trellis is minimal. Each state has a codeword of its own, and any trellis
+// that put two of those in one state would have a path for a word that isn't a codeword.
+pub proof fn every_state_is_used(graph: Trellis, layer: Size, state: u32) {
+  require layer < graph.plan.widths.size, state < 1 << graph.plan.widths[layer]
+
+  claim any word: List<u8> {
+    graph.plan.is_codeword(word) and graph.state_at(word, layer) == state
+  }
+
+  spec used_by = sections.word_through(graph.sections, layer, state)
+  sections.every_state_is_on_a_path(graph.sections, graph.plan.widths, layer, state)
+  prove graph.plan.is_codeword(used_by) and graph.state_at(used_by, layer) == state
+}
+
+pub proof fn no_two_states_can_be_joined(
+  graph: Trellis,
+  layer: Size,
+  start: List<u8>,
+  ending: List<u8>,
+  word: List<u8>,
+) {
+  require layer < graph.plan.widths.size, graph.plan.is_codeword(ending)
+  require graph.state_at(start, layer) != graph.state_at(ending, layer)
+  require is_spliced(word, start, ending, order_of(graph.plan.checks.columns), layer)
+
+  claim not graph.plan.is_codeword(word)
+
+  if graph.plan.is_codeword(word) {
+    sections.splices_need_one_state(graph.sections, word, start, ending, layer)
+  }
 }
 
 // The size of the table that `build` allocates, and that each call of `decode` reuses.

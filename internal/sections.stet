@@ -4,7 +4,7 @@
 // slots are sorted so that the next check to close is in the top one. Closing a check then keeps
 // just the lower half of the states, which are those where its parity is even.
 
-part proofs/sections
+part proofs/sections, proofs/minimal
 
 import ./checks { Checks, is_odd, meets, meets_all, order_of }
 import ./words { has_one, is_word }
@@ -28,11 +28,13 @@ pub data Section {
   kind: Kind,
 }
 
-// The section can come after a layer of this width.
+// The section can come after a layer of this width. If it closes the check in the top slot, its bit
+// is one of that check's.
 pub spec fn Section.follows(self, before: Int) -> Bool {
+  flips_top = has_bit32(@flips, before - 1)
   0 <= before <= 31 and @flips >> before == 0 and match @kind {
-    :merges => before - 1 <= @width <= before
-    :opens(slot) => before <= @width <= before + 1 and slot < @width
+    :merges => @width == before or (@width == before - 1 and flips_top)
+    :opens(slot) => slot < @width and (@width == before + 1 or (@width == before and flips_top))
     :always_zero => @width == before
   }
 }
@@ -74,6 +76,13 @@ pub spec fn state_at(sections: [Section], word: [u8], layer: Int) -> u32? {
 
 pub spec fn has_path(sections: [Section], word: [u8]) -> Bool {
   state_at(sections, word, sections.size) == 0
+}
+
+// The word has the bits of one word before this layer, and those of another after it.
+pub spec fn is_spliced(word: [u8], start: [u8], ending: [u8], order: [Int], layer: Int) -> Bool {
+  every position, at in order {
+    has_one(word, at) == if position < layer { has_one(start, at) } else { has_one(ending, at) }
+  }
 }
 
 pub fn from_checks(checks: Checks) -> List<Section> {
