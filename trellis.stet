@@ -138,6 +138,10 @@ pub fn Code.plan(self, options: Options = Options {}) -> Plan fails TooManyState
   }
 
   claim if in_own_order <= options.max_states { succeeds }
+  claim if fails refusal {
+    refusal.max_states == options.max_states and refusal.needed.value() > options.max_states
+  }
+
   claim if succeeds {
     every word: List<u8> { result.is_codeword(word) == @is_codeword(word) }
   }

@@ -10,6 +10,7 @@ spec fn two_to_the(power: Int) -> Int {
   claim result >= 1
   claim if 0 <= power <= 32 { result == 1 << power }
   claim if power > 32 { result > 1 << 32 }
+  claim if power >= 0 { result == big.power(2, power) }
 
   if power <= 0 { 1 } else { 2 * two_to_the(power - 1) }
 }
@@ -35,7 +36,14 @@ pub fn states_within(widths: [Size], limit: StateLimit) -> Size? {
 
 // Returns the number of states, however large it is.
 pub fn count_states(widths: [Size]) -> Nat {
+  claim result.value() == states_in(widths)
+
   var states = Nat.zero()
-  for width in widths { states = states.add(Nat.from_u64(1).shl(width)) }
+  for at, width in widths {
+    invariant states.value() == states_in(widths[..at])
+
+    states = states.add(Nat.from_u64(1).shl(width))
+  }
+
   states
 }
