@@ -123,6 +123,7 @@ pub type Plan {
   pub readonly states: Size,
 }
   claim @checks.has_widths(@widths) and @states == sizes.states_in(@widths)
+  claim @widths.size <= @states <= 1 << 32
 
 pub spec fn Plan.is_codeword(self, word: [u8]) -> Bool {
   is_word(word, @checks.columns.size) and meets_all(word, @checks.rows)
@@ -275,6 +276,8 @@ DecodeError is Shown {
 // Finds the two codewords with the highest scores. A positive confidence favors 0, a negative one
 // favors 1, and zero says nothing, as with log-likelihood ratios.
 pub fn Trellis.decode(edit self, confidences: [i32]) -> Decoded fails DecodeError {
+  claim never panics
+  claim terminates
   claim succeeds
     == (confidences.size == old @sections.size
       and confidences.sum(confidence => confidence.abs()) <= max_total_confidence)
@@ -302,7 +305,11 @@ pub fn Trellis.decode(edit self, confidences: [i32]) -> Decoded fails DecodeErro
 
   if confidences.size != @sections.size { fail :wrong_length(confidences.size, @sections.size) }
   var magnitude = 0, zero_score = 0
-  for confidence in confidences {
+  for at, confidence in confidences {
+    invariant magnitude == words.total_magnitude(confidences[..at])
+      and zero_score == confidences[..at].sum()
+    invariant zero_score.abs() <= magnitude <= at * (1 << 31)
+
     magnitude += confidence.abs()
     zero_score += confidence
   }

@@ -79,6 +79,9 @@ pub spec fn Path.is_through(self, sections: [Section], confidences: [i32]) -> Bo
 pub fn CostTable.two_cheapest(edit self, sections: [Section], confidences: [i32]) -> (Path, Path?) {
   proved require can_decode(sections, @widths, confidences)
   claim @widths == old @widths
+  claim never panics
+  claim result.0.cost.abs() <= 1 << 31
+    and if result.1 is some(second) { second.cost.abs() <= 1 << 34 }
   claim result.0.is_through(sections, confidences)
   claim if result.1 is some(second) {
     second.is_through(sections, confidences)
@@ -115,6 +118,7 @@ pub fn CostTable.two_cheapest(edit self, sections: [Section], confidences: [i32]
   other[section.bit] = detour.bit
   from = section.previous(detour.state, detour.bit) else panic("a detour is an edge")
   proof no_bit_is_read_twice(sections, @widths)
+  proof table_has_both_costs(graph, @costs, @starts, detour.position, detour.state)
   proof edges_join_states(graph, detour.position, detour.state, detour.bit)
   _ = @trace_back(sections, confidences, detour.position, from, edit other)
   proof detour_is_a_path(graph, word, detour, from, other)
@@ -131,6 +135,7 @@ simd fn CostTable.fill(edit self, sections: [Section], confidences: [i32]) {
     invariant @costs.size == old @costs.size and graph.is_filled(@costs, @starts, position)
 
     (start, middle, end) = (@starts[position], @starts[position + 1], @starts[position + 2])
+    proof sizes_suit_section(section, @widths[position])
     spec before = @costs
     advance(section, confidences[section.bit], @costs[start..middle], edit @costs[middle..end])
     proof advancing_fills_a_layer(graph, before, @costs, @starts, position)
@@ -141,6 +146,8 @@ simd fn CostTable.fill(edit self, sections: [Section], confidences: [i32]) {
 // confidences, so the wrapping additions below never wrap, and only save a guard in each lane.
 inline fn advance(section: Section, confidence: i32, before: [i32], edit after: [i32]) {
   proved require after.size == max(1 << section.width, lanes)
+  proved require can_advance(section, before.size)
+  claim never panics
   claim is_advanced(section, confidence, before, after)
 
   match section.kind {
@@ -151,7 +158,9 @@ inline fn advance(section: Section, confidence: i32, before: [i32], edit after: 
 }
 
 inline fn merge(flips: u32, confidence: i32, before: [i32], edit after: [i32]) {
-  proved require after.size <= 1 << 31
+  proved require is_layer_size(before.size) and is_layer_size(after.size)
+  proved require flips < before.size and after.size <= before.size
+  claim never panics
   claim every state in 0..after.size / lanes * lanes {
     after[state] == merged(flips, confidence, before, u32(state))
   }
@@ -162,6 +171,7 @@ inline fn merge(flips: u32, confidence: i32, before: [i32], edit after: [i32]) {
     }
 
     first = u32(block * lanes)
+    proof blocks_stay_in_layer(first, flips, u32(before.size))
     by_zero = load(before, first)
     by_one = gather(before, first ^ flips, in_order)
     var costs = [i32(0); lanes]
@@ -177,7 +187,9 @@ inline fn merge(flips: u32, confidence: i32, before: [i32], edit after: [i32]) {
 }
 
 inline fn fork(flips: u32, slot: Slot, confidence: i32, before: [i32], edit after: [i32]) {
-  proved require after.size <= 1 << 31
+  proved require is_layer_size(before.size) and is_layer_size(after.size)
+  proved require flips < before.size and 1 << slot < after.size <= 2 * before.size
+  claim never panics
   claim every state in 0..after.size / lanes * lanes {
     after[state] == forked(flips, slot, confidence, before, u32(state))
   }
@@ -198,6 +210,8 @@ inline fn fork(flips: u32, slot: Slot, confidence: i32, before: [i32], edit afte
 
     first = u32(block * lanes)
     from = remove_slot(first, slot)
+    proof removing_halves_layer(first, slot, u32(after.size))
+    proof blocks_stay_in_layer(from, flips, u32(before.size))
     by_zero = gather(before, from, offsets)
     by_one = gather(before, from ^ flips, offsets)
     var costs = [i32(0); lanes]

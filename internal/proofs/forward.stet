@@ -39,6 +39,39 @@ spec fn is_advanced(section: Section, confidence: i32, before: [i32], after: [i3
   }
 }
 
+spec fn is_layer_size(size: Int) -> Bool {
+  lanes <= size <= 1 << 31 and u32(size) & u32(size - 1) == 0
+}
+
+// The layer before a section is large enough for every block that its edges come from.
+spec fn can_advance(section: Section, before: Int) -> Bool {
+  after = max(1 << section.width, lanes)
+  is_layer_size(before) and is_layer_size(after) and section.flips < before and match section.kind {
+    :merges => after <= before
+    :opens(slot) => 1 << slot < after <= 2 * before
+    :always_zero => after == before
+  }
+}
+
+proof fn sizes_suit_section(section: Section, before: Width) {
+  require section.follows(before)
+
+  claim can_advance(section, max(1 << before, lanes)) by { cases before }
+}
+
+proof fn blocks_stay_in_layer(state: u32, flips: u32, size: u32) {
+  require is_layer_size(size), state < size, flips < size
+
+  claim (state & ~u32(lanes - 1)) + lanes <= size by bits
+  claim ((state ^ flips) & ~u32(lanes - 1)) + lanes <= size by bits
+}
+
+proof fn removing_halves_layer(state: u32, slot: Slot, size: u32) {
+  require is_layer_size(size), state < size, 1 << slot < size
+
+  claim 2 * remove_slot(state, slot) < size by bits
+}
+
 proof fn offsets_stay_in_block(state: u32, offset: u32) {
   require offset < lanes
 
