@@ -1,3 +1,4 @@
+import random
 import trellis { Code, MatrixError }
 import ./model
 
@@ -8,6 +9,33 @@ test "a code has just the words that meet every check" (seed: Int) {
   expect code.length() == matrix[0].size
   expect 1 << code.dimension() == codewords.size
   expect model.all_words(code.length()).filter(word => code.has(word)) == codewords
+}
+
+test "a code of several machine words has its codewords, and no word near one" (seed: Int) {
+  var rng = random.new(seed)
+  (height, middle) = (rng.between(1, 40), rng.between(0, 120))
+  matrix = model.wide_matrix(edit rng, height, middle)
+  code = Code.new(matrix)
+  expect code.dimension() == height + middle
+
+  var word = model.random_wide_codeword(edit rng, matrix)
+  expect code.has(word)
+  for _ in 0..4 {
+    word[rng.below(word.size)] ^= 1
+    expect code.has(word) == model.is_codeword(matrix, word)
+  }
+}
+
+test "a matrix that's written out as text reads back as the same code" (seed: Int) {
+  matrix = model.small_matrix(seed)
+  var text = "", rng = random.stream(seed, 1)
+  for row in matrix {
+    for bit in row { text.add("{bit}" + ["", " ", "\t"][rng.below(3)]) }
+    text.add(["\n", "\r\n", "\n \n"][rng.below(3)])
+  }
+
+  code = Code.parse(text)
+  expect model.all_words(matrix[0].size).filter(word => code.has(word)) == model.codewords(matrix)
 }
 
 test "text can have spaces, blank lines and rows that repeat others" {

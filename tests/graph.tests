@@ -1,4 +1,6 @@
-import trellis { Trellis }
+import sim
+import tasks { StopReport }
+import trellis { Code, Trellis }
 import ./helpers { build }
 import ./model
 
@@ -40,4 +42,16 @@ test "that holds for every matrix with 2 rows and 4 columns" {
   rows = model.all_words(4)
   matrix: model.Matrix = [rows[each(0..16)], rows[each(0..16)]]
   expect spelled_words(build(matrix)).sorted() == model.codewords(matrix).sorted()
+}
+
+test "asking for an edge from a layer or a state that doesn't exist panics" {
+  graph = Code.parse("11").plan().build()
+  expect graph.next(1, 1, 1) == 0
+
+  sim.allow_panics(1)
+  (layer, state) = each((1, 2), (2, 0))
+  expect tasks.isolated(() => graph.next(layer, u32(state), 0)) fails StopReport {
+    reason: :panic,
+    ..,
+  }
 }
