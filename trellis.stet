@@ -90,8 +90,6 @@ fn ones_of(word: [u8]) -> BitSet {
 
   var ones = BitSet.new()
   for at, bit in word {
-    invariant every other: Int { ones.has(other) == (other < at and has_one(word, other)) }
-
     if bit == 1 { ones.add(at) }
   }
 
@@ -201,9 +199,7 @@ pub proof fn every_state_is_used(graph: Trellis, layer: Size, state: u32) {
     graph.plan.is_codeword(word) and graph.state_at(word, layer) == state
   }
 
-  spec used_by = sections.word_through(graph.sections, layer, state)
   sections.every_state_is_on_a_path(graph.sections, graph.plan.widths, layer, state)
-  prove graph.plan.is_codeword(used_by) and graph.state_at(used_by, layer) == state
 }
 
 pub proof fn no_two_states_can_be_joined(

@@ -97,7 +97,6 @@ pub fn reduce(length: Size, take rows: List<BitSet>) -> Checks {
   var columns = List.filled_by(length, bit => Column { bit })
   var checks = List<Check>()
   for done, row in take rows {
-    invariant is_half_reduced(checks, columns, length, length)
     invariant every word: List<u8> {
       meets_all(word, checks) == every index in 0..done { meets(word, (old rows)[index]) }
     }
@@ -105,16 +104,14 @@ pub fn reduce(length: Size, take rows: List<BitSet>) -> Checks {
     add_row(edit checks, edit columns, row)
   }
 
-  spec opened = checks
-
   // Adding a check that opens later doesn't move where this one opens, so go from the end.
   for position in reverse 0..length {
-    invariant is_half_reduced(checks, columns, length, position) and are_same_code(checks, opened)
+    // The checks that open from here on are finished.
+    invariant is_half_reduced(checks, columns, length, position)
 
     find_closing(edit checks, edit columns, position)
   }
 
-  prove order_of(columns) == range_list(0, length)
   Checks { rows: checks, columns }
 }
 
@@ -176,7 +173,6 @@ fn find_closing(edit checks: [Check], edit columns: [Column], position: Size) {
   index = columns[position].opener else return
   for last in reverse position..columns.size {
     invariant columns == old columns and is_half_reduced(checks, columns, length, position + 1)
-    invariant are_same_code(checks, old checks)
     invariant every later in last..length { not checks[index].bits.has(later) }
 
     if not checks[index].bits.has(last) { continue }
@@ -245,7 +241,6 @@ pub fn Checks.swap_with_next(edit self, left: Size) {
   move_closers(edit @rows, edit @columns, left)
   (@columns[left].bit, @columns[left + 1].bit) = (@columns[left + 1].bit, @columns[left].bit)
   prove order_of(@columns) == swapped(order, left)
-  prove is_permutation(swapped(order, left), order)
 }
 
 spec fn swapped(order: [Int], left: Int) -> [Int] {

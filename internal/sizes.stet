@@ -39,11 +39,7 @@ pub fn count_states(widths: [Size]) -> Nat {
   claim result.value() == states_in(widths)
 
   var states = Nat.zero()
-  for at, width in widths {
-    invariant states.value() == states_in(widths[..at])
-
-    states = states.add(Nat.from_u64(1).shl(width))
-  }
+  for width in widths { states = states.add(Nat.from_u64(1).shl(width)) }
 
   states
 }

@@ -47,13 +47,7 @@ pub fn CostTable.new(widths: [Size]) -> CostTable {
   claim result.widths == widths and result.bytes() == 4 * padded_states(widths)
 
   var starts: List<Size> = [0]
-  for layer, width in widths {
-    invariant are_laid_out(starts, widths[..layer])
-      and starts[layer] == padded_states(widths[..layer])
-
-    starts.push(starts[layer] + layer_size(width))
-  }
-
+  for layer, width in widths { starts.push(starts[layer] + layer_size(width)) }
   CostTable { costs: List.filled(starts[widths.size], i32(0)), starts, widths: proof_only(widths) }
 }
 
@@ -102,7 +96,6 @@ pub fn CostTable.two_cheapest(edit self, sections: [Section], confidences: [i32]
   cheapest = @trace_back(sections, confidences, sections.size, 0, edit word)
   prove graph.has_layer(@costs, @starts[sections.size], sections.size)
     and graph.has_state(sections.size, 0)
-  prove cost == graph.least_cost(sections.size, 0)
   proof traced_word_is_cheapest(graph, word)
   prove every rival: List<u8> {
     if is_word(rival, sections.size) and has_path(sections, rival) and rival != word {
@@ -132,6 +125,7 @@ simd fn CostTable.fill(edit self, sections: [Section], confidences: [i32]) {
   claim @widths == old @widths and graph.is_filled(@costs, @starts, sections.size)
 
   for position, section in sections {
+    // Every layer so far holds its states' least costs.
     invariant @costs.size == old @costs.size and graph.is_filled(@costs, @starts, position)
 
     (start, middle, end) = (@starts[position], @starts[position + 1], @starts[position + 2])
@@ -144,6 +138,7 @@ simd fn CostTable.fill(edit self, sections: [Section], confidences: [i32]) {
 
 // Works out one layer's costs from those of the layer before. Each cost is a sum of different
 // confidences, so the wrapping additions below never wrap, and only save a guard in each lane.
+// `sums_never_wrap` proves that.
 inline fn advance(section: Section, confidence: i32, before: [i32], edit after: [i32]) {
   proved require after.size == max(1 << section.width, lanes)
   proved require can_advance(section, before.size)
@@ -166,12 +161,7 @@ inline fn merge(flips: u32, confidence: i32, before: [i32], edit after: [i32]) {
   }
 
   for block in 0..after.size / lanes {
-    invariant every state in 0..block * lanes {
-      after[state] == merged(flips, confidence, before, u32(state))
-    }
-
     first = u32(block * lanes)
-    proof blocks_stay_in_layer(first, flips, u32(before.size))
     by_zero = load(before, first)
     by_one = gather(before, first ^ flips, in_order)
     var costs = [i32(0); lanes]
@@ -198,8 +188,6 @@ inline fn fork(flips: u32, slot: Slot, confidence: i32, before: [i32], edit afte
   for lane in 0..lanes { offsets[lane] = remove_slot(in_order[lane], slot) }
   prove every lane in 0..lanes {
     offsets[lane] == remove_slot(u32(lane), slot) and offsets[lane] < lanes
-  } by {
-    slots_keep_blocks(0, u32(lane), flips, slot)
   }
 
   opened = u32(1) << slot
@@ -210,7 +198,6 @@ inline fn fork(flips: u32, slot: Slot, confidence: i32, before: [i32], edit afte
 
     first = u32(block * lanes)
     from = remove_slot(first, slot)
-    proof removing_halves_layer(first, slot, u32(after.size))
     proof blocks_stay_in_layer(from, flips, u32(before.size))
     by_zero = gather(before, from, offsets)
     by_one = gather(before, from ^ flips, offsets)
@@ -242,10 +229,6 @@ inline fn gather(layer: [i32], state: u32, offsets: [u32; lanes]) -> [i32; lanes
   var costs = [i32(0); lanes]
   for lane in 0..lanes {
     costs[lane] = block[Int((state ^ offsets[lane]) & (lanes - 1))]
-  }
-
-  prove every lane in 0..lanes { costs[lane] == cost_at(layer, state ^ offsets[lane]) } by {
-    offsets_stay_in_block(state, offsets[lane])
   }
 
   costs
@@ -285,11 +268,9 @@ fn CostTable.trace_back(
   var state = end, cheapest: Detour? = none
   for position, section in reverse sections[..layer] {
     invariant state == graph.best_state(layer, end, position) and graph.has_state(position, state)
-    invariant is_word(word, sections.size) and graph.is_traced(word, layer, end, position)
-    invariant every later in layer..sections.size {
-      sections[later].label(word) == sections[later].label(old word)
-    }
 
+    // The word has the best path's bits from here on, and the cheapest detour from those is known.
+    invariant is_word(word, sections.size) and graph.is_traced(word, layer, end, position)
     invariant graph.is_cheapest_detour(cheapest, layer, end, position)
 
     proof table_has_both_costs(graph, @costs, @starts, position, state)

@@ -75,7 +75,6 @@ simd fn advance(
   for state in 0..1 << sections[position].width {
     invariant has_rows(after, sections, position + 1, limbs, state)
 
-    spec earlier = after
     fill_row(
       sections,
       position,
@@ -84,7 +83,6 @@ simd fn advance(
       edit after.chunk(state, (position + 2) * limbs),
       limbs,
     )
-    proof writing_keeps_rows(earlier, after, sections, position + 1, limbs, state)
   }
 }
 
@@ -108,7 +106,6 @@ inline fn fill_row(
     (some(by_zero), some(by_one)) => {
       level = before.chunk(by_zero, row_size)
       raised = before.chunk(by_one, row_size)
-      proof rows_cover_any_weight(level, sections, position, limbs, by_zero)
       proof rows_cover_any_weight(raised, sections, position, limbs, by_one)
       prove every weight in 1..row_size + 1 {
         count_in(level, weight, limbs) + count_in(raised, weight - 1, limbs)
@@ -142,11 +139,9 @@ inline fn keep_row(level: [u64], edit row: [u64], limbs: Size) {
 
   row[..level.size].copy_from(level)
   row[level.size..].fill(0)
-  prove row == level + row[level.size..]
   prove every weight in 0..row.size {
     count_in(row, weight, limbs) == count_in(level, weight, limbs)
   } by {
-    joined_rows_keep_counts(level, row[level.size..], level.size / limbs, limbs, weight)
     zeros_count_nothing(row[level.size..], weight - level.size / limbs, limbs)
   }
 }
@@ -160,11 +155,9 @@ inline fn raise_row(raised: [u64], edit row: [u64], limbs: Size) {
 
   row[..limbs].fill(0)
   row[limbs..].copy_from(raised)
-  prove row == row[..limbs] + raised
   prove every weight in 0..row.size {
     count_in(row, weight, limbs) == count_in(raised, weight - 1, limbs)
   } by {
-    joined_rows_keep_counts(row[..limbs], raised, 1, limbs, weight)
     zeros_count_nothing(row[..limbs], weight, limbs)
   }
 }
@@ -182,7 +175,6 @@ inline fn merge_rows(level: [u64], raised: [u64], edit row: [u64], limbs: Size) 
   add_counts(level[limbs..], raised[..top - limbs], edit row[limbs..top], limbs)
   spec sums = row[limbs..top]
   row[top..].copy_from(raised[top - limbs..])
-  prove row == level[..limbs] + (sums + raised[top - limbs..])
   prove every weight in 0..row.size {
     count_in(row, weight, limbs)
       == count_in(level, weight, limbs) + count_in(raised, weight - 1, limbs)

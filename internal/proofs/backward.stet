@@ -80,7 +80,6 @@ proof fn table_has_both_costs(
   sections.edges_come_from_states(section, graph.widths[position], state)
   sums_never_wrap(graph, position, state)
   sums_never_wrap(graph, position, state ^ section.flips)
-  prove graph.has_layer(costs, starts[position], position)
 }
 
 proof fn edges_join_states(graph: Graph, position: Int, state: u32, bit: Bit) {
@@ -159,7 +158,6 @@ proof fn no_path_is_cheaper(graph: Graph, word: [u8], layer: Int) {
     spec section = graph.sections[layer - 1]
     no_path_is_cheaper(graph, word, layer - 1)
     sections.both_ways_agree(section, from, section.label(word), state)
-    edges_cost_their_extra(graph, layer - 1, state, section.label(word))
   }
 }
 
@@ -286,17 +284,9 @@ proof fn no_rival_beats_the_detour(graph: Graph, best: [u8], cheapest: Detour?, 
   }
 }
 
-proof fn first_scores_follow_costs(word: [u8], confidences: [i32], count: Int) {
-  require 0 <= count <= word.size, word.size == confidences.size
-
-  claim range_list(0, count).sum(at => confidence_at(confidences, at)) == confidences[..count].sum()
-}
-
 // Each 1 turns a confidence that was added into one that's subtracted.
 pub proof fn scores_follow_costs(word: [u8], confidences: [i32]) {
   require word.size == confidences.size
 
   claim score_of(word, confidences) == confidences.sum() - 2 * cost_of(word, confidences)
-
-  first_scores_follow_costs(word, confidences, word.size)
 }

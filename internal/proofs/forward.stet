@@ -56,7 +56,7 @@ spec fn can_advance(section: Section, before: Int) -> Bool {
 proof fn sizes_suit_section(section: Section, before: Width) {
   require section.follows(before)
 
-  claim can_advance(section, max(1 << before, lanes)) by { cases before }
+  claim can_advance(section, max(1 << before, lanes))
 }
 
 proof fn blocks_stay_in_layer(state: u32, flips: u32, size: u32) {
@@ -64,18 +64,6 @@ proof fn blocks_stay_in_layer(state: u32, flips: u32, size: u32) {
 
   claim (state & ~u32(lanes - 1)) + lanes <= size by bits
   claim ((state ^ flips) & ~u32(lanes - 1)) + lanes <= size by bits
-}
-
-proof fn removing_halves_layer(state: u32, slot: Slot, size: u32) {
-  require is_layer_size(size), state < size, 1 << slot < size
-
-  claim 2 * remove_slot(state, slot) < size by bits
-}
-
-proof fn offsets_stay_in_block(state: u32, offset: u32) {
-  require offset < lanes
-
-  claim (state & ~u32(lanes - 1)) + ((state ^ offset) & (lanes - 1)) == state ^ offset by bits
 }
 
 proof fn flips_keep_blocks(first: u32, lane: u32, flips: u32) {
@@ -139,13 +127,6 @@ spec fn Graph.magnitude_before(self, layer: Int) -> Int {
   bits_read(@sections)[..layer].sum(at => confidence_at(@confidences, at).abs())
 }
 
-proof fn magnitudes_add_up(graph: Graph, position: Int) {
-  require 0 <= position < graph.sections.size
-
-  claim graph.magnitude_before(position + 1)
-    == graph.magnitude_before(position) + graph.cost_of_one(position).abs()
-}
-
 proof fn costs_are_within_magnitudes(graph: Graph, layer: Int, state: u32) {
   require 0 <= layer <= graph.sections.size
 
@@ -154,7 +135,6 @@ proof fn costs_are_within_magnitudes(graph: Graph, layer: Int, state: u32) {
   if layer > 0 {
     spec section = graph.sections[layer - 1]
     spec from = if section.kind is :opens(slot) { remove_slot(state, slot) } else { state }
-    magnitudes_add_up(graph, layer - 1)
     costs_are_within_magnitudes(graph, layer - 1, from)
     costs_are_within_magnitudes(graph, layer - 1, from ^ section.flips)
   }
@@ -176,12 +156,8 @@ proof fn sums_never_wrap(graph: Graph, position: Int, state: u32) {
 
   spec bits = bits_read(graph.sections)
   costs_are_within_magnitudes(graph, position, state)
-  magnitudes_add_up(graph, position)
   magnitudes_by_position(graph.confidences, graph.sections.size)
   permutation_sum(bits, range_list(0, bits.size), at => confidence_at(graph.confidences, at).abs())
-  prove bits == bits[..position + 1] + bits[position + 1..]
-  prove graph.magnitude_before(position + 1)
-    <= bits.sum(at => confidence_at(graph.confidences, at).abs())
 }
 
 spec fn Graph.has_layer(self, costs: [i32], start: Int, layer: Int) -> Bool {
@@ -219,8 +195,6 @@ proof fn advancing_finds_least_cost(
   spec from = if section.kind is :opens(slot) { remove_slot(state, slot) } else { state }
   sections.edges_come_from_states(section, graph.widths[position], state)
   sums_never_wrap(graph, position, from ^ section.flips)
-  prove cost_at(before, from) == graph.least_cost(position, from)
-  prove cost_at(before, from ^ section.flips) == graph.least_cost(position, from ^ section.flips)
 }
 
 proof fn advancing_fills_a_layer(
@@ -242,7 +216,6 @@ proof fn advancing_fills_a_layer(
 
   claim graph.is_filled(after, starts, position + 1)
 
-  prove graph.has_layer(from, 0, position)
   prove every state: u32 {
     if graph.has_state(position + 1, state) {
       cost_at(to, state) == graph.least_cost(position + 1, state)
@@ -251,9 +224,7 @@ proof fn advancing_fills_a_layer(
     advancing_finds_least_cost(graph, from, to, position, state)
   }
 
-  prove graph.has_layer(after, starts[position + 1], position + 1)
   prove every layer in 0..position + 1 { graph.has_layer(after, starts[layer], layer) } by {
     prove starts[layer + 1] <= starts[position + 1]
-    prove graph.has_layer(before, starts[layer], layer)
   }
 }

@@ -28,28 +28,11 @@ spec fn are_sums(sums: [u64], a: [u64], b: [u64], limbs: Int) -> Bool {
   }
 }
 
-proof fn one_limb_is_its_count(row: [u64], at: Int) {
-  require 0 <= at < row.size
-
-  claim count_in(row, at, 1) == row[at]
-
-  prove chunk_of(row, at, 1) == [row[at]]
-}
-
 proof fn single_limbs_add(sums: [u64], a: [u64], b: [u64]) {
   require a.size == sums.size, b.size == sums.size, sums_fit(a, b, 1)
   require every at in 0..sums.size { sums[at] == a[at] +% b[at] }
 
   claim are_sums(sums, a, b, 1)
-
-  prove place_value(2) == 1 << 64
-  prove every at in 0..sums.size {
-    count_in(sums, at, 1) == count_in(a, at, 1) + count_in(b, at, 1)
-  } by {
-    one_limb_is_its_count(a, at)
-    one_limb_is_its_count(b, at)
-    one_limb_is_its_count(sums, at)
-  }
 }
 
 spec fn carry_into(a: [u64], b: [u64], at: Int) -> Int {
@@ -75,22 +58,7 @@ proof fn runs_of_limbs_add(sums: [u64], a: [u64], b: [u64], from: Int, size: Int
       + (if carry_into(a, b, to) == 1 { place_value(2 * size) } else { 0 })
     == limbs_value(a[from..to]) + limbs_value(b[from..to]) + carry_into(a, b, from)
 
-  if size > 0 {
-    runs_of_limbs_add(sums, a, b, from + 1, size - 1)
-    prove place_value(2 * size) == (1 << 64) * place_value(2 * (size - 1)) by {
-      unfold place_value(2 * size) 2
-    }
-
-    lowest_limb_comes_first(sums, from, to)
-    lowest_limb_comes_first(a, from, to)
-    lowest_limb_comes_first(b, from, to)
-  }
-}
-
-proof fn lowest_limb_comes_first(limbs: [u64], from: Int, to: Int) {
-  require 0 <= from < to <= limbs.size
-
-  claim limbs_value(limbs[from..to]) == limbs[from] + (1 << 64) * limbs_value(limbs[from + 1..to])
+  if size > 0 { runs_of_limbs_add(sums, a, b, from + 1, size - 1) }
 }
 
 proof fn carries_stay_in_counts(sums: [u64], a: [u64], b: [u64], limbs: Int, weight: Int) {
@@ -112,14 +80,6 @@ proof fn joined_rows_keep_counts(low: [u64], high: [u64], counts: Int, limbs: In
   claim count_in(low + high, weight, limbs)
     == count_in(low, weight, limbs) + count_in(high, weight - counts, limbs)
   claim if weight >= counts { count_in(low, weight, limbs) == 0 }
-
-  if weight < counts {
-    prove (weight + 1) * limbs <= counts * limbs
-    prove chunk_of(low + high, weight, limbs) == chunk_of(low, weight, limbs)
-  } else {
-    prove weight * limbs >= counts * limbs
-    prove chunk_of(low + high, weight, limbs) == chunk_of(high, weight - counts, limbs)
-  }
 }
 
 proof fn zeros_count_nothing(zeros: [u64], weight: Int, limbs: Int) {

@@ -72,9 +72,6 @@ proof fn relabeling_picks_an_edge(
   }
 
   claim state_at(sections, changed, position) == state_at(sections, word, position)
-
-  no_bit_is_read_twice(sections, widths)
-  same_start_same_state(sections, changed, word, position)
 }
 
 spec fn Section.bit_into(self, state: u32) -> Bit {
@@ -118,7 +115,6 @@ proof fn no_state_is_a_dead_end(section: Section, before: Width, state: u32) {
 
   edges_update_parities(section, before, state, 0, 0)
   edges_update_parities(section, before, state, 1, 0)
-  wider_layers_hold_it(state, before, before)
 }
 
 // Keeps a word's bits before this layer, and chooses the rest so that they reach the end.
@@ -143,7 +139,6 @@ proof fn every_start_has_an_ending(sections: [Section], widths: [Size], start: [
   }
 
   spec state = state_at(sections, start, layer) else 0
-  prove state >> widths[layer] == 0
   if layer < sections.size {
     spec bit = sections[layer].bit_out_of(state)
     no_state_is_a_dead_end(sections[layer], widths[layer], state)

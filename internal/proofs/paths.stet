@@ -102,11 +102,7 @@ proof fn arrivals_by_edge(
     }
 
   no_bit_is_read_twice(sections, widths)
-  prove every later in position + 1..sections.size {
-    sections[later].label(longer) == sections[later].label(rest)
-  }
 
-  prove section.label(longer) == bit
   prove every word in all_words(sections.size) {
     (arrives(sections, word, position + 1, state, weight, rest) and section.label(word) == bit)
       == (section.previous(state, bit) is some(from)
@@ -135,7 +131,6 @@ proof fn paths_are_arrivals(
     one_word_starts(sections, widths, state, weight, rest)
   } else {
     spec section = sections[layer - 1]
-    no_bit_is_read_twice(sections, widths)
     edges_come_from_states(section, widths[layer - 1], state)
     arrivals_by_edge(sections, widths, layer - 1, state, weight, rest, 0)
     arrivals_by_edge(sections, widths, layer - 1, state, weight, rest, 1)
@@ -163,12 +158,6 @@ proof fn paths_are_arrivals(
   }
 }
 
-proof fn order_keeps_weights(sections: [Section], widths: [Size], word: [u8]) {
-  require are_chained(sections, widths), word.size == sections.size
-
-  claim ones_before(sections, word, sections.size) == weight_of(word)
-}
-
 proof fn whole_paths_are_words(sections: [Section], widths: [Size], weight: Int) {
   require are_chained(sections, widths)
 
@@ -181,7 +170,5 @@ proof fn whole_paths_are_words(sections: [Section], widths: [Size], weight: Int)
   prove every word in all_words(length) {
     arrives(sections, word, length, 0, weight, zeros)
       == (has_path(sections, word) and weight_of(word) == weight)
-  } by {
-    order_keeps_weights(sections, widths, word)
   }
 }

@@ -22,8 +22,6 @@ proof fn merges_limit_paths(sections: [Section], layer: Int, state: u32, weight:
 
   if layer > 0 {
     spec section = sections[layer - 1]
-    prove merges_in(sections[..layer])
-      == merges_in(sections[..layer - 1]) + Int(section.kind is :merges)
     if section.previous(state, 0) is some(from) {
       merges_limit_paths(sections, layer - 1, from, weight)
     }
@@ -40,7 +38,6 @@ proof fn counts_never_wrap(sections: [Section], limbs: Int, layer: Int, state: u
   claim paths_to(sections, layer, state, weight) < place_value(2 * limbs)
 
   merges_limit_paths(sections, layer, state, weight)
-  prove merges_in(sections[..layer]) <= merges_in(sections)
   prove power(2, merges_in(sections[..layer])) <= power(2, merges_in(sections))
 }
 
@@ -62,16 +59,6 @@ proof fn ends_split_off(level: [u64], raised: [u64], limbs: Int, weight: Int) {
   claim count_in(raised, weight - 1, limbs)
     == count_in(raised[..overlap], weight - 1, limbs)
       + count_in(raised[overlap..], weight - level.size / limbs, limbs)
-
-  prove level == level[..limbs] + level[limbs..] and raised == raised[..overlap] + raised[overlap..]
-  joined_rows_keep_counts(level[..limbs], level[limbs..], 1, limbs, weight)
-  joined_rows_keep_counts(
-    raised[..overlap],
-    raised[overlap..],
-    level.size / limbs - 1,
-    limbs,
-    weight - 1,
-  )
 }
 
 proof fn overlapping_sums_fit(level: [u64], raised: [u64], limbs: Int) {
@@ -97,11 +84,7 @@ proof fn merged_counts_add(level: [u64], raised: [u64], sums: [u64], limbs: Int,
   claim count_in(level[..limbs] + (sums + raised[overlap..]), weight, limbs)
     == count_in(level, weight, limbs) + count_in(raised, weight - 1, limbs)
 
-  ends_split_off(level, raised, limbs, weight)
-  joined_rows_keep_counts(level[..limbs], sums + raised[overlap..], 1, limbs, weight)
   joined_rows_keep_counts(sums, raised[overlap..], level.size / limbs - 1, limbs, weight - 1)
-  prove count_in(sums, weight - 1, limbs)
-    == count_in(level[limbs..], weight - 1, limbs) + count_in(raised[..overlap], weight - 1, limbs)
 }
 
 spec fn is_row(row: [u64], sections: [Section], layer: Int, limbs: Int, state: u32) -> Bool {
@@ -128,7 +111,6 @@ proof fn first_layer_has_one_path(sections: [Section], rows: [u64], limbs: Int) 
   claim is_layer(rows, sections, 0, limbs)
 
   big.value_of_one(rows[..limbs])
-  prove chunk_of(chunk_of(rows, 0, limbs), 0, limbs) == rows[..limbs]
 }
 
 // A row has no counts past its end, and there are no paths of those weights either.
@@ -144,8 +126,6 @@ proof fn rows_cover_any_weight(
   claim limbs <= row.size and row.size % limbs == 0 and layer < row.size
   claim every weight in -1..row.size + limbs {
     count_in(row, weight, limbs) == paths_to(sections, layer, state, weight)
-  } by {
-    joined_rows_keep_counts(row, [], layer + 1, limbs, weight)
   }
 }
 
@@ -172,30 +152,6 @@ proof fn sources_are_rows(
   edges_come_from_states(section, width_at(sections, position), state)
 }
 
-proof fn writing_keeps_rows(
-  earlier: [u64],
-  rows: [u64],
-  sections: [Section],
-  layer: Int,
-  limbs: Int,
-  state: Int,
-) {
-  spec row_size = (layer + 1) * limbs
-
-  require 0 <= state < 1 << 32, row_size >= 0, has_rows(earlier, sections, layer, limbs, state)
-  require rows.size == earlier.size, state * row_size <= rows.size
-  require every at in 0..state * row_size { rows[at] == earlier[at] }
-  require is_row(chunk_of(rows, state, row_size), sections, layer, limbs, u32(state))
-
-  claim has_rows(rows, sections, layer, limbs, state + 1)
-
-  prove every other in 0..state {
-    chunk_of(rows, other, row_size) == chunk_of(earlier, other, row_size)
-  } by {
-    prove (other + 1) * row_size <= state * row_size
-  }
-}
-
 proof fn last_row_has_the_counts(sections: [Section], rows: [u64], limbs: Int) {
   spec length = sections.size
 
@@ -206,7 +162,5 @@ proof fn last_row_has_the_counts(sections: [Section], rows: [u64], limbs: Int) {
   } by {
     spec row = chunk_of(rows, 0, (length + 1) * limbs)
     prove is_row(row, sections, length, limbs, 0)
-    prove (weight + 1) * limbs <= (length + 1) * limbs
-    prove chunk_of(rows, weight, limbs) == chunk_of(row, weight, limbs)
   }
 }

@@ -130,12 +130,6 @@ proof fn only_top_slot_overflows(wide: u64, width: Width, slot: Width) {
   claim has_bit32(u32(wide), slot) == has_bit(wide, slot) by bits
 }
 
-proof fn wider_layers_hold_it(state: u32, narrow: Width, wide: Width) {
-  require state >> narrow == 0, narrow <= wide
-
-  claim state >> wide == 0 and u64(state) >> (wide + 1) == 0 and not has_bit32(state, wide) by bits
-}
-
 proof fn edges_update_parities(section: Section, before: Width, state: u32, bit: Bit, slot: Width) {
   require section.follows(before), state >> before == 0
 
@@ -147,17 +141,8 @@ proof fn edges_update_parities(section: Section, before: Width, state: u32, bit:
   spec parities = state ^ (section.flips * bit)
   flips_toggle_slots(state, section.flips, bit, before, slot)
   flips_toggle_slots(state, section.flips, bit, before, section.width)
-  if section.kind is :merges {
-    wider_layers_hold_it(parities, before, before)
-    only_top_slot_overflows(u64(parities), section.width, slot)
-    only_top_slot_overflows(u64(parities), section.width, section.width)
-  }
 
   if section.kind is :opens(added) {
-    if slot > 0 {
-      flips_toggle_slots(state, section.flips, bit, before, slot - 1)
-    }
-
     flips_toggle_slots(state, section.flips, bit, before, section.width - 1)
     inserting_moves_slots_up(parities, added, bit, before, slot)
     inserting_moves_slots_up(parities, added, bit, before, section.width)
@@ -198,7 +183,6 @@ proof fn parity_ends_final(checks: Checks, index: Int, word: [u8]) {
   spec order = order_of(checks.columns)
   prove order == order[..check.closes_at + 1] + order[check.closes_at + 1..]
   prove is_odd(check.bits, word, order) == is_odd(check.bits, word, range_list(0, word.size))
-  prove is_odd(check.bits, word, order) == is_odd(check.bits, word, order[..check.closes_at + 1])
 }
 
 spec fn holds_parities(checks: Checks, layer: Int, slots: [Size], word: [u8], state: u32) -> Bool {
@@ -242,7 +226,6 @@ proof fn edges_test_checks(
   }
 
   edges_update_parities(section, before.size, state, bit, 0)
-  prove if slots.size == after.size { not section.parity_after(state, bit, section.width) }
   if section.next(state, bit) is some(reached) {
     prove every slot in 0..after.size {
       has_bit32(reached, slot) == section.parity_after(state, bit, slot)
@@ -330,16 +313,6 @@ proof fn other_sections_open_checks(
 
   if layer > 0 {
     other_sections_open_checks(checks, sections, layers, layer - 1)
-    if checks.columns[layer - 1].opener is some(index) {
-      count_differs_at(
-        checks.rows,
-        index,
-        check => check.opens_at < layer,
-        check => check.opens_at < layer - 1,
-      )
-    } else {
-      count_same(checks.rows, check => check.opens_at < layer, check => check.opens_at < layer - 1)
-    }
   }
 }
 
@@ -349,14 +322,7 @@ pub proof fn edges_come_from_states(section: Section, before: Width, state: u32)
   spec from = if section.kind is :opens(slot) { remove_slot(state, slot) } else { state }
   claim from < 1 << before and from ^ section.flips < 1 << before
 
-  if section.kind is :opens(slot) { removing_narrows(state, slot, section.width) }
   flips_stay_in_layer(from, section.flips, before)
-}
-
-proof fn removing_narrows(state: u32, slot: Slot, width: Width) {
-  require slot < width, state < 1 << width
-
-  claim remove_slot(state, slot) < 1 << (width - 1) by bits
 }
 
 proof fn flips_stay_in_layer(state: u32, flips: u32, width: Width) {
@@ -372,9 +338,6 @@ pub proof fn no_bit_is_read_twice(sections: [Section], widths: [Size]) {
   claim every later in 0..sections.size {
     every position in 0..later { sections[position].bit != sections[later].bit }
   }
-
-  permutation_all(bits_read(sections), range_list(0, sections.size), bit => bit < sections.size)
-  permutation_distinct(bits_read(sections), range_list(0, sections.size), bit => bit)
 }
 
 pub proof fn labels_decide_the_word(sections: [Section], widths: [Size], a: [u8], b: [u8]) {
@@ -382,11 +345,4 @@ pub proof fn labels_decide_the_word(sections: [Section], widths: [Size], a: [u8]
   require every section in sections { section.label(a) == section.label(b) }
 
   claim a == b
-
-  permutation_all(
-    range_list(0, sections.size),
-    bits_read(sections),
-    at => has_one(a, at) == has_one(b, at),
-  )
-  prove every at in 0..a.size { a[at] == b[at] } by { prove range_list(0, sections.size)[at] == at }
 }
