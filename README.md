@@ -58,17 +58,20 @@ These are from examples/bench.stet, on one core of an x86-64 processor with AVX2
 A trellis of 3.2 billion states took 10 seconds to build and decode once, in the 12 GiB that its plan gave.
 
 ## What's proved
-- A plan's `states` is the total that its `widths` give, and is never over `max_states`.
-- By that count, a plan never has more states than your own bit order needs, and a code that fits in your own order is never refused. That the widths themselves are right is only tested.
-- `decode` refuses only a wrong number of confidences or too large a total, and always refuses those.
-- The decoder's forward pass doesn't allocate.
-- The edges that `next` follows are the ones that the decoder traces back along.
+These hold for any matrix that you give `Code.new`, any options and any confidences. proved.stet states the first three as calls that a user would make, against your own matrix and in your own bit order, and internal/words.stet defines a codeword, a score and a weight.
 
-The proofs about results cover calls that return. Indexes and sums that aren't proved safe are checked at run time, apart from the additions in the vector loops, whose range is settled before they start.
+- **One path for each codeword.** Following a word with `order()` and `next` reaches the end just if the word meets every row of your matrix.
+- **The best two words.** Both are codewords, they differ, and their scores are right. No codeword beats the best one, and no other beats the runner-up, which is missing only if there's no other codeword. This covers the vector code, so no state's cost wraps.
+- **Exact counts.** Each is the number of codewords of that weight, however large, so no sum wraps or carries into the next count.
+- **A minimal trellis for its order.** Every state is on some codeword's path. If two codewords are in different states of a layer, the start of one and the end of the other don't make a codeword, so no trellis could put them in one state.
+- **The limit.** A plan's `widths` are those of the trellis that `build` makes. Its `states` is their total, and is never over `max_states` or more than your own bit order needs. A code that fits in your own order is never refused, and a refusal's `needed` is over the limit.
+- **Decoding memory.** The table that `build` makes has exactly `decoding_bytes()` bytes. The loops that go from one layer to the next don't allocate, in decoding or in counting.
+- **Refusals.** `Code.new` refuses just a matrix that's empty, uneven or not all bits. `decode` refuses just a wrong number of confidences or too large a total, and it always ends and never panics.
+
+Apart from `decode`, the proofs cover calls that return. Reducing, planning, building and counting aren't proved to end or to be free of panics, and their indexes and sums that aren't proved safe are checked at run time. So are the layer and the state that you give `next`. The proofs rely on the claims of Stet's `bitset` and `big`.
 
 ## What's only tested
-- **One path for each codeword, the fewest states for the order, the best two words in your own bit order, and the counts** are compared with trying every word, on generated codes of up to 11 bits. Decoding and counting are also compared that way on one code with a million words and over two million states.
-- Decoding is compared with a plain syndrome decoder on codes of up to 80 bits, and its vector code with a plain version on every section of up to 32 states.
-- Counts are compared with the Golay code's published ones, and with formulas for counts of up to 200 bits.
-- The search finds the Golay code's best order.
-- The memory figures are checked on examples. A refusal allocates no states, which is tested by planning codes that no machine could hold.
+- **Reading text, `has` and `dimension`** are compared with trying every word, on generated codes of up to 11 bits. `has` and `dimension` are also tried on codes of up to 200 bits.
+- **How good the order is.** By default the search finds the best order of the Golay code and of shuffled Reed-Muller codes of 32 and 64 bits, and gets the two BCH codes above down to the states in the table. That a code is accepted at exactly the states of the order that's found, and that a refusal gives that number, is tested on generated codes.
+- **What's really allocated.** On four codes, whose counts take up to 192 bits, the bytes that `build` and `count_by_weight` ask of the heap are those that the plan gave, plus at most 192 for each bit of the code. That's the only check on `counting_bytes()`, apart from one worked example. Decoding is measured to allocate only its two words, and planning or refusing to allocate no states.
+- **That the calls return, and that optimized code agrees.** Paths, minimality, decoding and counts are compared with trying every word on generated codes, and decoding with a plain syndrome decoder on codes of up to 80 bits. Counts are compared with published ones and with formulas. Edges are followed through layers of up to 2^31 states, which is wider than any limit allows. The built program decodes and counts a code with two million states, and decodes one with a layer of 2^26.
