@@ -73,5 +73,5 @@ Apart from `decode`, the proofs cover calls that return. Reducing, planning, bui
 ## What's only tested
 - **Reading text, `has` and `dimension`** are compared with trying every word, on generated codes of up to 11 bits. `has` and `dimension` are also tried on codes of up to 200 bits.
 - **How good the order is.** By default the search finds the best order of the Golay code and of shuffled Reed-Muller codes of 32 and 64 bits, and gets the two BCH codes above down to the states in the table. That a code is accepted at exactly the states of the order that's found, and that a refusal gives that number, is tested on generated codes.
-- **What's really allocated.** On four codes, whose counts take up to 192 bits, the bytes that `build` and `count_by_weight` ask of the heap are those that the plan gave, plus at most 192 for each bit of the code. That's the only check on `counting_bytes()`, apart from one worked example. Decoding is measured to allocate only its two words, and planning or refusing to allocate no states.
+- **What's really allocated.** On four codes, whose counts take one to three machine words, the bytes that `build` and `count_by_weight` ask of the heap are those that the plan gave, plus at most 192 for each bit of the code. That's the only check on `counting_bytes()`, apart from one worked example. Decoding is measured to allocate only its two words, and planning or refusing to allocate no states.
 - **That the calls return, and that optimized code agrees.** Paths, minimality, decoding and counts are compared with trying every word on generated codes, and decoding with a plain syndrome decoder on codes of up to 80 bits. Counts are compared with published ones and with formulas. Edges are followed through layers of up to 2^31 states, which is wider than any limit allows. The built program decodes and counts a code with two million states, and decodes one with a layer of 2^26.
