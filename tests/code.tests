@@ -44,6 +44,13 @@ test "text can have spaces, blank lines and rows that repeat others" {
   expect code.has([1, 1, 1]) and not code.has([1, 1, 0])
 }
 
+test "a row can end with a carriage return alone, or with a form feed" {
+  ending = each("\r", "\u{c}")
+  code = Code.parse("110{ending}011{ending}")
+  expect code.length() == 3 and code.dimension() == 1
+  expect code.has([1, 1, 1])
+}
+
 test "a list of the wrong length, or with other numbers, isn't a codeword" {
   code = Code.parse("110")
   expect not code.has([0, 0]) and not code.has([0, 0, 0, 0]) and not code.has([0, 0, 2])
