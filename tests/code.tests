@@ -51,6 +51,27 @@ test "a row can end with a carriage return alone, or with a form feed" {
   expect code.has([1, 1, 1])
 }
 
+// Two rows that were read as one would make a valid matrix for some other code.
+fn expect_rows_stay_apart(between: Char) {
+  text = "110{between}011"
+  match between {
+    '0' | '1' => expect Code.parse(text).length() == 7
+    ' ' | '\t' => expect Code.parse(text).length() == 6
+    '\n' | '\r' | '\u{c}' => expect Code.parse(text).length() == 3
+    else => expect Code.parse(text) fails :not_a_bit(1, 4)
+  }
+}
+
+test "only spaces and tabs are skipped between bits, out of all of ASCII and Latin-1" {
+  expect_rows_stay_apart(Char.of(u32(each(0..256))) else panic("it isn't a surrogate"))
+}
+
+test "that holds for any other character" (between: Char) { expect_rows_stay_apart(between) }
+
+test "a byte order mark is skipped at the start of the text" {
+  expect Code.parse("\u{feff}110\n011").has([1, 1, 1])
+}
+
 test "a list of the wrong length, or with other numbers, isn't a codeword" {
   code = Code.parse("110")
   expect not code.has([0, 0]) and not code.has([0, 0, 0, 0]) and not code.has([0, 0, 2])
