@@ -18,5 +18,6 @@
 - When words tie, any of them may be the best, and the runner-up is a different word with the same score. The same matrix, options and confidences always give the same answer, but other options may break a tie another way.
 - The search for an order has a fixed seed. It runs before the limit is applied, so a refusal gives the states of the best order that was found.
 - A matrix needs at least one row and one column. For a code with no checks, give a row of zeros.
+- In a matrix's text, a line ends at LF, CR or a form feed. Only spaces and tabs may come between a row's bits, and a byte order mark at the start is skipped.
 - Errors count a matrix's rows and columns from 1, leaving out blank lines and spaces. Layers, states and the bits in `order()` count from 0.
 - Calling `next` with a layer or a state that doesn't exist is the caller's bug, and panics.

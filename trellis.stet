@@ -56,14 +56,19 @@ pub fn Code.new(rows: [List<u8>]) -> Code fails MatrixError {
   Code { checks: checks.reduce(rows[0].size, rows.map(row => ones_of(row))) }
 }
 
-// Reads a matrix with a row of 0s and 1s on each line. Spaces and blank lines are ignored.
+// Two rows that were read as one would make a valid matrix for some other code, so this has more
+// than the LF and CR LF of `lines`.
+const line_ends = ascii_set("\n\r\u{c}")
+const byte_order_mark = "\u{feff}"
+
+// Reads a matrix with a row of 0s and 1s on each line. Spaces, tabs and blank lines are ignored.
 pub fn Code.parse(text: Str) -> Code fails MatrixError {
   var rows = List<List<u8>>()
-  for line in text.lines() {
+  for line in text.trim_prefix(byte_order_mark).split_in(line_ends) {
     if line.is_blank() { continue }
     var row = List<u8>()
     for symbol in line.bytes {
-      if symbol.is_space() { continue }
+      if symbol is ' ' | '\t' { continue }
       if symbol is not '0' | '1' { fail :not_a_bit(rows.size + 1, row.size + 1) }
       row.push(symbol - '0')
     }
