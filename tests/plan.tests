@@ -97,6 +97,18 @@ test "a search that starts with more states than a float can hold still ends in 
   expect sent_twice(1030).plan(Options { order_tries: 4 }) fails TooManyStates { .. }
 }
 
+fn states_needed(code: Code, order_tries: Size) -> Nat {
+  _ = code.plan(Options { order_tries }) catch refusal { return refusal.needed }
+  panic("the code is too wide to be accepted")
+}
+
+// The search can't tell the widest layers of this code apart, and proposes a worse order.
+test "a refusal never asks for more states than the matrix's own order has" {
+  var rng = random.new(4)
+  code = Code.new(model.random_matrix(edit rng, 962, 1928, 0.5))
+  expect states_needed(code, 2).compare(states_needed(code, 0)) <= 0
+}
+
 test "a plan says how much memory will be needed" {
   plan = Code.new(codes.golay()).plan()
 
