@@ -143,7 +143,8 @@ pub fn Code.plan(self, options: Options = Options {}) -> Plan fails TooManyState
 
   claim if in_own_order <= options.max_states { succeeds }
   claim if fails refusal {
-    refusal.max_states == options.max_states and refusal.needed.value() > options.max_states
+    refusal.max_states == options.max_states
+      and options.max_states < refusal.needed.value() <= in_own_order
   }
 
   claim if succeeds {
