@@ -153,21 +153,14 @@ pub fn Code.plan(self, options: Options = Options {}) -> Plan fails TooManyState
 
   // The search only proposes an order. It's kept if an exact count shows that it's better.
   found = search.narrowest(@checks, options.order_tries)
-  own = plan_within(@checks, options.max_states)
-  if plan_within(found, options.max_states) is some(plan) {
-    if plan.states < (own?.states else Int.max_value()) { return plan }
-  }
+  is_better = sizes.count_states(found.widths()).compare(sizes.count_states(@checks.widths())) < 0
+  chosen = if is_better { found } else { @checks }
 
-  own else fail TooManyStates {
-    needed: sizes.count_states(found.widths()),
-    max_states: options.max_states,
-  }
-}
+  widths = chosen.widths()
+  states = sizes.states_within(widths, options.max_states)
+    else fail TooManyStates { needed: sizes.count_states(widths), max_states: options.max_states }
 
-fn plan_within(checks: Checks, max_states: StateLimit) -> Plan? {
-  widths = checks.widths()
-  states = try sizes.states_within(widths, max_states)
-  Plan { checks, widths, states }
+  Plan { checks: chosen, widths, states }
 }
 
 // Which of the caller's bits is read between each layer and the next.
