@@ -18,6 +18,8 @@ import ./internal/words {
 
 // The words that meet every check of a parity-check matrix.
 pub type Code { checks: Checks }
+  // The bits are still in the caller's own order, which `plan` compares its choice with.
+  claim order_of(@checks.columns) == range_list(0, @checks.columns.size)
 
 pub spec fn Code.is_codeword(self, word: [u8]) -> Bool {
   is_word(word, @checks.columns.size) and meets_all(word, @checks.rows)
