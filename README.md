@@ -68,7 +68,7 @@ These hold for any matrix that you give `Code.new`, any options and any confiden
 - **Decoding memory.** The table that `build` makes has exactly `decoding_bytes()` bytes. The loops that go from one layer to the next don't allocate, in decoding or in counting.
 - **Refusals.** `Code.new` refuses just a matrix that's empty, uneven or not all bits. `decode` refuses just a wrong number of confidences or too large a total, and it always ends and never panics.
 
-Apart from `decode`, the proofs cover calls that return. Reducing, planning, building and counting aren't proved to end or to be free of panics, and their indexes and sums that aren't proved safe are checked at run time. So are the layer and the state that you give `next`. The proofs rely on the claims of Stet's `bitset` and `big`.
+Apart from `decode`, the proofs cover calls that return. `Code.new`, `plan`, `build` and `count_by_weight` are proved never to loop forever, but not to be free of panics, and their indexes and sums that aren't proved safe are checked at run time. So are the layer and the state that you give `next`. The proofs rely on the claims of Stet's `bitset` and `big`.
 
 ## What's only tested
 - **Reading text, `has` and `dimension`** are compared with trying every word, on generated codes of up to 11 bits. `has` and `dimension` are also tried on codes of up to 200 bits.

@@ -40,6 +40,7 @@ MatrixError is Shown {
 
 // Takes the rows of a parity-check matrix. They needn't be independent.
 pub fn Code.new(rows: [List<u8>]) -> Code fails MatrixError {
+  claim terminates
   claim succeeds
     == (rows.size > 0 and rows[0].size > 0 and every row in rows { is_word(row, rows[0].size) })
 
@@ -143,6 +144,7 @@ pub fn Code.plan(self, options: Options = Options {}) -> Plan fails TooManyState
     result.states <= options.max_states and result.states <= in_own_order
   }
 
+  claim terminates
   claim if in_own_order <= options.max_states { succeeds }
   claim if fails refusal {
     refusal.max_states == options.max_states
@@ -228,6 +230,7 @@ pub fn Plan.decoding_bytes(self) -> Size { viterbi.table_bytes(@widths) }
 pub fn Plan.counting_bytes(self) -> i128 { weights.working_bytes(@widths, @checks.dimension()) }
 
 pub fn Plan.build(self) -> Trellis {
+  claim terminates
   claim identical(result.plan, self)
   claim if @decoding_bytes() returns told { result.costs.bytes() == told }
 
@@ -336,6 +339,7 @@ pub fn Trellis.decode(edit self, confidences: [i32]) -> Decoded fails DecodeErro
 // Returns how many codewords have no ones, how many have one, and so on up to the code's length.
 pub fn Trellis.count_by_weight(self) -> List<Nat> {
   spec length = @plan.widths.size - 1
+  claim terminates
   claim result.size == length + 1
   claim every weight, count in result {
     count.value()

@@ -146,6 +146,7 @@ fn add_row(edit checks: List<Check>, edit columns: [Column], take row: BitSet) {
 
   var bits = row
   while bits.first_from(0) is some(first) {
+    decreases max(0, length - (bits.first_from(0) else length))
     invariant every word: List<u8> {
       if meets_all(word, checks) { meets(word, bits) == meets(word, old row) }
     }
@@ -154,6 +155,9 @@ fn add_row(edit checks: List<Check>, edit columns: [Column], take row: BitSet) {
       spec before = bits
       bits.toggle_all(checks[other].bits)
       proof sums_are_met_alike(bits, before, checks[other].bits)
+      prove is_first(checks[other].bits, range_list(0, length), first)
+      prove every bit in 0..first { not checks[other].bits.has(range_list(0, length)[bit]) }
+      prove every bit in 0..=first { not bits.has(bit) }
     } else {
       columns[first].opener = checks.size
       checks.push(Check { bits, opens_at: first, closes_at: first })

@@ -39,9 +39,13 @@ pub fn narrowest(start: Checks, tries: Size) -> Checks {
 
 // Slides a bit to the left or right end of the word, and then back to where it should stop.
 fn Walk.slide(edit self, from: Size, step: Int, stop: Stop) {
+  require step == 1 or step == -1
+
   var allowed = if stop is :farthest_within(states) { states } else { 0.0 }
   var at = from, chosen = from, added = 0.0
   while 0 <= at + step < @checks.columns.size {
+    decreases if step == 1 { @checks.columns.size - at } else { at }
+
     added += @swap_with_next(min(at, at + step))
     at += step
     if added <= allowed {
@@ -51,6 +55,8 @@ fn Walk.slide(edit self, from: Size, step: Int, stop: Stop) {
   }
 
   while at != chosen {
+    decreases (at - chosen) * step
+
     _ = @swap_with_next(min(at, at - step))
     at -= step
   }
