@@ -97,6 +97,7 @@ pub fn reduce(length: Size, take rows: List<BitSet>) -> Checks {
   var columns = List.filled_by(length, bit => Column { bit })
   var checks = List<Check>()
   for done, row in take rows {
+    // The checks are for the same code as the rows so far.
     invariant every word: List<u8> {
       meets_all(word, checks) == every index in 0..done { meets(word, (old rows)[index]) }
     }
@@ -155,8 +156,8 @@ fn add_row(edit checks: List<Check>, edit columns: [Column], take row: BitSet) {
       spec before = bits
       bits.toggle_all(checks[other].bits)
       proof sums_are_met_alike(bits, before, checks[other].bits)
-      prove is_first(checks[other].bits, range_list(0, length), first)
-      prove every bit in 0..first { not checks[other].bits.has(range_list(0, length)[bit]) }
+
+      // Both began at this bit, so their sum begins later.
       prove every bit in 0..=first { not bits.has(bit) }
     } else {
       columns[first].opener = checks.size

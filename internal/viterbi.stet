@@ -192,6 +192,7 @@ inline fn fork(flips: u32, slot: Slot, confidence: i32, before: [i32], edit afte
 
   opened = u32(1) << slot
   for block in 0..after.size / lanes {
+    // The blocks before this one are finished.
     invariant every state in 0..block * lanes {
       after[state] == forked(flips, slot, confidence, before, u32(state))
     }
