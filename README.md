@@ -41,8 +41,8 @@ examples/demo.stet measures a homemade code and decodes floats from a noisy chan
 - **A score** adds the confidences of a word's zeros and subtracts those of its ones. If they're proportional to log-likelihood ratios, the best word is the most likely one. Give 0 for an erased bit.
 - **Confidences are `i32`s,** so scores are exact. Scale and round floats, as the demo does. `decode` refuses a word whose confidences' magnitudes add up to more than 2^31 - 1.
 - **`Options { max_states }`** limits the states of all layers together. It's 2^22 unless you set it, and can be up to 2^32. Over the limit, `plan` fails with `TooManyStates`, which says how many were needed.
-- **`Options { order_tries }`** is how long to look for a narrower order. It's 20,000 unless you set it, and 0 keeps your order. The trellis is minimal for the order that's found, but a better order may exist.
-- **Memory.** Decoding takes 4 bytes for each state. Counting can take a hundred times that or more, and `max_states` is its only limit, so look at `counting_bytes()` first. Both figures are what's allocated for the states, and leave out what grows only with the matrix, such as the results.
+- **`Options { order_tries }`** is how long to look for a narrower order. It's 20,000 unless you set it, and 0 keeps your order. The trellis is minimal for the order that's found, but a better order may exist, so a code that's refused may fit with more tries.
+- **Memory.** Decoding takes 4 bytes for each state, and at least 32 for each layer. Counting can take far more: within the default limit, over 3 GiB for a code of 128 bits, and a terabyte for one of 2,000. `max_states` is its only limit, and running out of memory stops your program, so look at `counting_bytes()` first. Both figures are what's allocated for the states, and leave out what grows only with the matrix, such as the results.
 
 ## Speed
 These are from examples/bench.stet, on one core of an x86-64 processor with AVX2.
@@ -64,14 +64,14 @@ These hold for any matrix that you give `Code.new`, any options and any confiden
 - **The best two words.** Both are codewords, they differ, and their scores are right. No codeword beats the best one, and no other beats the runner-up, which is missing only if there's no other codeword. This covers the vector code, so no state's cost wraps.
 - **Exact counts.** Each is the number of codewords of that weight, however large, so no sum wraps or carries into the next count.
 - **A minimal trellis for its order.** Every state is on some codeword's path. If two codewords are in different states of a layer, the start of one and the end of the other don't make a codeword, so no trellis could put them in one state.
-- **The limit.** A plan's `widths` are those of the trellis that `build` makes. Its `states` is their total, and is never over `max_states` or more than your own bit order needs. A code that fits in your own order is never refused, and a refusal's `needed` is over the limit.
+- **The limit.** A plan's `widths` are those of the trellis that `build` makes. Its `states` is their total, and is never over `max_states` or more than your own bit order needs. A code that fits in your own order is never refused, and a refusal's `needed` is over the limit and no more than your own order needs.
 - **Decoding memory.** The table that `build` makes has exactly `decoding_bytes()` bytes. The loops that go from one layer to the next don't allocate, in decoding or in counting.
 - **Refusals.** `Code.new` refuses just a matrix that's empty, uneven or not all bits. `decode` refuses just a wrong number of confidences or too large a total, and it always ends and never panics.
 
 Apart from `decode`, the proofs cover calls that return. `Code.new`, `plan`, `build` and `count_by_weight` are proved never to loop forever, but not to be free of panics, and their indexes and sums that aren't proved safe are checked at run time. So are the layer and the state that you give `next`. The proofs rely on the claims of Stet's `bitset` and `big`.
 
 ## What's only tested
-- **Reading text, `has` and `dimension`** are compared with trying every word, on generated codes of up to 11 bits. `has` and `dimension` are also tried on codes of up to 200 bits.
+- **Reading text, `has` and `dimension`** are compared with trying every word, on generated codes of up to 11 bits. Each of the first 256 characters, and a sample of the others, is tried between two rows of text. `has` and `dimension` are also tried on codes of up to 200 bits.
 - **How good the order is.** By default the search finds the best order of the Golay code and of shuffled Reed-Muller codes of 32 and 64 bits, and gets the two BCH codes above down to the states in the table. That a code is accepted at exactly the states of the order that's found, and that a refusal gives that number, is tested on generated codes.
 - **What's really allocated.** On four codes, whose counts take one to three machine words, the bytes that `build` and `count_by_weight` ask of the heap are those that the plan gave, plus at most 192 for each bit of the code. That's the only check on `counting_bytes()`, apart from one worked example. Decoding is measured to allocate only its two words, and planning or refusing to allocate no states.
 - **That the calls return, and that optimized code agrees.** Paths, minimality, decoding and counts are compared with trying every word on generated codes, and decoding with a plain syndrome decoder on codes of up to 80 bits. Counts are compared with published ones and with formulas. Edges are followed through layers of up to 2^31 states, which is wider than any limit allows. The built program decodes and counts a code with two million states, and decodes one with a layer of 2^26.
