@@ -17,6 +17,9 @@ pub fn has_path(matrix: [List<u8>], options: Options, word: List<u8>) -> Bool
   claim if succeeds { result == meets_matrix(word, matrix) }
 
   graph = Code.new(matrix).plan(options).build()
+
+  // Stating this before the loop keeps the proof quick.
+  prove graph.plan.is_codeword(word) == meets_matrix(word, matrix)
   var state: u32? = 0
   for layer, at in graph.plan.order() {
     invariant graph.state_at(word, layer) == state
