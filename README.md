@@ -37,11 +37,12 @@ examples/demo.stet measures a homemade code and decodes floats from a noisy chan
 | `graph.count_by_weight()` | Returns the number of codewords of each weight from 0 to the length, as `big.Nat`s. |
 | `graph.next(layer, state, bit)` | Follows one edge, for algorithms of your own. The bit is the one at `plan.order()[layer]` in your word. |
 
+- **Codes are binary and linear.** Larger alphabets aren't supported.
 - **Words and confidences are always in the order of your matrix's columns.** A word, such as `decoded.best.word`, is a list of bytes that are 0 or 1.
 - **A score** adds the confidences of a word's zeros and subtracts those of its ones. If they're proportional to log-likelihood ratios, the best word is the most likely one. Give 0 for an erased bit.
-- **Confidences are `i32`s,** so scores are exact. Scale and round floats, as the demo does. `decode` refuses a word whose confidences' magnitudes add up to more than 2^31 - 1.
+- **Confidences are integers,** of type `i32`, so scores are exact. Scale and round floats, as the demo does. `decode` refuses a word whose confidences' magnitudes add up to more than 2^31 - 1.
 - **`Options { max_states }`** limits the states of all layers together. It's 2^22 unless you set it, and can be up to 2^32. Over the limit, `plan` fails with `TooManyStates`, which says how many were needed.
-- **`Options { order_tries }`** is how long to look for a narrower order. It's 20,000 unless you set it, and 0 keeps your order. The trellis is minimal for the order that's found, but a better order may exist, so a code that's refused may fit with more tries.
+- **`Options { order_tries }`** is how long to look for a narrower order. It's 20,000 unless you set it, and 0 keeps your order. A code needs the states of the best order that's found in those tries, and `plan` doesn't search longer before refusing. The trellis is minimal for that order, but a better one may exist, so a code that's refused may fit with more tries.
 - **Memory.** Decoding takes 4 bytes for each state, and at least 32 for each layer. Counting can take far more: within the default limit, over 3 GiB for a code of 128 bits, and a terabyte for one of 2,000. `max_states` is its only limit, and running out of memory stops your program, so look at `counting_bytes()` first. Both figures are what's allocated for the states, and leave out what grows only with the matrix, such as the results.
 
 ## Speed
