@@ -15,7 +15,8 @@ fn main() {
   decoded = graph.decode([-9, 7, 1, 8, -6, 2, 5]) // Positive favors 0, and negative favors 1.
   Console.print("best {decoded.best}")
   if decoded.runner_up is some(second) { Console.print("then {second}") }
-  Console.print("by weight {graph.count_by_weight()}")
+  counts = graph.count_by_weight() // This fails if counting would take over 1 GiB.
+  Console.print("by weight {counts}")
 }
 ```
 ```text
@@ -34,7 +35,7 @@ examples/demo.stet measures a homemade code and decodes floats from a noisy chan
 | `code.plan(options)` | Tries bit orders, and measures the trellis without building it. A plan has `states`, `widths`, `order()`, `decoding_bytes()` and `counting_bytes()`. |
 | `plan.build()` | Makes the trellis, and allocates its decoding table. |
 | `graph.decode(confidences)` | Returns the best word and the runner-up, with their scores. A code with a single word has no runner-up. |
-| `graph.count_by_weight()` | Returns the number of codewords of each weight from 0 to the length, as `big.Nat`s. |
+| `graph.count_by_weight(max_bytes)` | Returns the number of codewords of each weight from 0 to the length, as `big.Nat`s, or fails if that would take too much memory. |
 | `graph.next(layer, state, bit)` | Follows one edge, for algorithms of your own. The bit is the one at `plan.order()[layer]` in your word. |
 
 - **Codes are binary and linear.** Larger alphabets aren't supported.
@@ -43,7 +44,8 @@ examples/demo.stet measures a homemade code and decodes floats from a noisy chan
 - **Confidences are integers,** of type `i32`, so scores are exact. Scale and round floats, as the demo does. `decode` refuses a word whose confidences' magnitudes add up to more than 2^31 - 1.
 - **`Options { max_states }`** limits the states of all layers together. It's 2^22 unless you set it, and can be up to 2^32. Over the limit, `plan` fails with `TooManyStates`, which says how many were needed.
 - **`Options { order_tries }`** is how long to look for a narrower order. It's 20,000 unless you set it, and 0 keeps your order. A code needs the states of the best order that's found in those tries, and `plan` doesn't search longer before refusing. The trellis is minimal for that order, but a better one may exist, so a code that's refused may fit with more tries.
-- **Memory.** Decoding takes 4 bytes for each state, and at least 32 for each layer. Counting can take far more: within the default limit, over 3 GiB for a code of 128 bits, and a terabyte for one of 2,000. `max_states` is its only limit, and running out of memory stops your program, so look at `counting_bytes()` first. Both figures are what's allocated for the states, and leave out what grows only with the matrix, such as the results.
+- **`max_bytes`** limits the memory of counting. It's 2^30 unless you give one, and can be any size from 0 up. If the plan's `counting_bytes()` is over it, `count_by_weight` fails before it allocates anything, with a `TooManyBytes` that holds `needed` and `max_bytes`. The trellis still decodes, and counts if you call again with a high enough limit. Planning, building and decoding take no notice of it.
+- **Memory.** Decoding takes 4 bytes for each state, and at least 32 for each layer. Counting can take far more: within the default `max_states`, over 3 GiB for a code of 128 bits, and a terabyte for one of 2,000. Running out of memory stops your program, so keep `max_bytes` to what you can spare. Both figures are what's allocated for the states, and leave out what grows only with the matrix, such as the results.
 
 ## Speed
 These are from examples/bench.stet, on one core of an x86-64 processor with AVX2.

@@ -4,7 +4,10 @@
 
 import big { Nat }
 import ./internal/words { all_words, is_word, meets_matrix, score_of, weight_of }
-import ./trellis { Candidate, Code, DecodeError, Decoded, MatrixError, Options, TooManyStates }
+import ./trellis {
+  ByteLimit, Candidate, Code, DecodeError, Decoded, MatrixError, Options, TooManyBytes,
+  TooManyStates,
+}
 
 spec fn is_codeword(word: [u8], matrix: [List<u8>]) -> Bool {
   matrix.size > 0 and is_word(word, matrix[0].size) and meets_matrix(word, matrix)
@@ -56,8 +59,8 @@ pub fn decode(matrix: [List<u8>], options: Options, confidences: [i32]) -> Decod
   graph.decode(confidences)
 }
 
-pub fn count_by_weight(matrix: [List<u8>], options: Options) -> List<Nat>
-    fails MatrixError | TooManyStates {
+pub fn count_by_weight(matrix: [List<u8>], options: Options, max_bytes: ByteLimit) -> List<Nat>
+    fails MatrixError | TooManyStates | TooManyBytes {
   claim if succeeds {
     result.size == matrix[0].size + 1 and every weight, count in result {
       count.value() == all_words(matrix[0].size)
@@ -71,5 +74,5 @@ pub fn count_by_weight(matrix: [List<u8>], options: Options) -> List<Nat>
     graph.plan.is_codeword(word) == meets_matrix(word, matrix)
   }
 
-  graph.count_by_weight()
+  graph.count_by_weight(max_bytes)
 }

@@ -336,15 +336,37 @@ pub fn Trellis.decode(edit self, confidences: [i32]) -> Decoded fails DecodeErro
   }
 }
 
+// This is as wide as `counting_bytes()`, so any need can be given as the limit.
+pub type ByteLimit = i128 where it >= 0
+
+pub data TooManyBytes { needed: i128, max_bytes: ByteLimit }
+
+TooManyBytes is Shown {
+  fn text(self) -> Text {
+    "counting needs {@needed} bytes, but max_bytes is {@max_bytes}"
+  }
+}
+
 // Returns how many codewords have no ones, how many have one, and so on up to the code's length.
-pub fn Trellis.count_by_weight(self) -> List<Nat> {
+// If the plan's `counting_bytes()` is over the limit, it fails before it allocates anything.
+pub fn Trellis.count_by_weight(self, max_bytes: ByteLimit = 1 << 30) -> List<Nat>
+    fails TooManyBytes {
   spec length = @plan.widths.size - 1
   claim terminates
-  claim result.size == length + 1
-  claim every weight, count in result {
-    count.value()
-      == all_words(length).count(word => @plan.is_codeword(word) and weight_of(word) == weight)
+  claim fails == (@plan.counting_bytes() > max_bytes)
+  claim if fails refusal {
+    refusal.needed == @plan.counting_bytes() and refusal.max_bytes == max_bytes
   }
 
+  claim if fails { weights.count never called }
+  claim if succeeds {
+    result.size == length + 1 and every weight, count in result {
+      count.value()
+        == all_words(length).count(word => @plan.is_codeword(word) and weight_of(word) == weight)
+    }
+  }
+
+  needed = @plan.counting_bytes()
+  if needed > max_bytes { fail TooManyBytes { needed, max_bytes } }
   weights.count(@sections, @plan.widths, @plan.checks.dimension())
 }

@@ -2,7 +2,8 @@
 
 import random
 import sim
-import trellis { Code, Options, TooManyStates }
+import trellis { Code, Options, TooManyBytes, TooManyStates }
+import ./helpers { sent_twice }
 import ./model
 
 const own_order = Options { order_tries: 0 }
@@ -47,4 +48,15 @@ test "neither a plan nor a refusal sets memory aside for the states" {
     sim.bytes_allocated(() => { _ = code.plan(Options { ..own_order, max_states: states }) })
   refusing = sim.bytes_allocated(() => { expect code.plan(own_order) fails TooManyStates { .. } })
   expect max(accepting, refusing) <= 1024 * code.length()
+}
+
+test "refusing a count of a terabyte allocates nothing" {
+  graph = sent_twice(20, unchecked: 2000).plan(own_order).build()
+  refusal = TooManyBytes { needed: 1_085_016_113_152, max_bytes: 1 << 30 }
+  expect graph.count_by_weight() fails refusal
+
+  // An `expect` allocates, so the call that's measured has none.
+  expect sim.bytes_allocated(() => {
+    _ = graph.count_by_weight() catch _ {}
+  }) == 0
 }

@@ -2,6 +2,7 @@ import big { Nat }
 import random
 import trellis { Code, Options, TooManyStates }
 import ../examples/codes
+import ./helpers { sent_twice }
 import ./model { Matrix }
 
 test "each layer has the fewest states that any trellis could" (seed: Int) {
@@ -22,11 +23,6 @@ test "a code is accepted at its limit, and refused just under it" (seed: Int) {
 
   refusal = TooManyStates { needed: Nat.from_u64(u64(states)), max_states: states - 1 }
   expect code.plan(Options { max_states: states - 1, order_tries }) fails refusal
-}
-
-// Each word is a half that's sent twice, so the middle layer has to remember the whole half.
-fn sent_twice(half: Size) -> Code {
-  Code.new(List.filled_by(half, row => List.filled_by(2 * half, at => u8(Int(at % half == row)))))
 }
 
 test "a refusal says how many states are needed, even if no integer could hold that" {

@@ -1,11 +1,9 @@
 import big { Nat }
 import ../examples/codes
-import ./helpers { build }
+import ./helpers { build, nat }
 import ./model { Matrix }
 
 fn counts_of(matrix: Matrix) -> List<Nat> { build(matrix).count_by_weight() }
-
-fn nat(number: Int) -> Nat { Nat.from_u64(u64(number)) }
 
 // A row of Pascal's triangle.
 fn binomials(length: Size) -> List<Nat> {

@@ -1,0 +1,67 @@
+import big { Nat }
+import trellis { Candidate, Code, Options, TooManyBytes }
+import ../examples/codes
+import ./helpers { build, nat, sent_twice }
+import ./model
+
+const own_order = Options { order_tries: 0 }
+
+test "a count is refused just under its need, and then made at it" (seed: Int) {
+  matrix = model.small_matrix(seed)
+  graph = build(matrix)
+  needed = graph.plan.counting_bytes()
+  refusal = TooManyBytes { needed, max_bytes: needed - 1 }
+  expect graph.count_by_weight(needed - 1) fails refusal
+  expect graph.count_by_weight(needed) == model.counts_by_weight(matrix).map(count => nat(count))
+}
+
+test "the Hamming code is counted with any limit from 640 bytes up" {
+  graph = Code.parse("1101100\n1011010\n0111001").plan().build()
+  expect graph.count_by_weight(max_bytes: 639) fails refusal
+    and "{refusal}" == "counting needs 640 bytes, but max_bytes is 639"
+  expect graph.count_by_weight(0) fails TooManyBytes { needed: 640, max_bytes: 0 }
+
+  counts = [1, 0, 0, 7, 7, 0, 0, 1].map(count => nat(count))
+  expect graph.count_by_weight(640) == counts
+  expect graph.count_by_weight() == counts
+  expect graph.count_by_weight(Int.max_value()) == counts
+  expect graph.count_by_weight(i128.max_value()) == counts
+}
+
+test "the limit is on what the Golay code needs in the order that was planned" {
+  code = Code.new(codes.golay())
+  published = Map.of_pairs([(0, 1), (8, 759), (12, 2576), (16, 759), (24, 1)])
+  expect code.plan().build().count_by_weight(114_688)
+    == List.filled_by(25, weight => nat(published.get(weight) else 0))
+  expect code.plan(own_order).build().count_by_weight(114_688) fails TooManyBytes {
+    needed: 851_968,
+    max_bytes: 114_688,
+  }
+}
+
+test "by default a CRC-8 on a 1,500-byte frame isn't counted, and it still decodes" {
+  var graph = Code.new(codes.cyclic(12_008, 0x107)).plan(own_order).build()
+  expect graph.plan.states == 3_070_718
+  expect graph.count_by_weight() fails refusal
+    and "{refusal}" == "counting needs 9241346048 bytes, but max_bytes is 1073741824"
+
+  decoded = graph.decode(List.filled(12_008, i32(1)))
+  expect decoded.best == Candidate { word: List.filled(12_008, u8(0)), score: 12_008 }
+  expect decoded.runner_up?.score == 12_004
+}
+
+test "a code of dimension 192 is refused one byte under its need, and counted at it" {
+  code = sent_twice(10, unchecked: 182)
+  graph = code.plan(own_order).build()
+  expect code.dimension() == 192 and graph.plan.counting_bytes() == 12_648_448
+  expect graph.count_by_weight(12_648_447) fails TooManyBytes {
+    needed: 12_648_448,
+    max_bytes: 12_648_447,
+  }
+
+  counts = graph.count_by_weight(12_648_448)
+  expect counts[..3] == [nat(1), nat(182), nat(16_481)]
+  var total = nat(0)
+  for count in counts { total = total.add(count) }
+  expect total == nat(1).shl(192)
+}
