@@ -227,7 +227,12 @@ pub proof fn no_two_states_can_be_joined(
 pub fn Plan.decoding_bytes(self) -> Size { viterbi.table_bytes(@widths) }
 
 // The working memory that `count_by_weight` allocates, and frees before it returns.
-pub fn Plan.counting_bytes(self) -> i128 { weights.working_bytes(@widths, @checks.dimension()) }
+pub fn Plan.counting_bytes(self) -> i128 {
+  claim never allocates
+  claim result == weights.bytes_for(@widths, @checks.columns.size - @checks.rows.size)
+
+  weights.working_bytes(@widths, @checks.dimension())
+}
 
 pub fn Plan.build(self) -> Trellis {
   claim terminates
@@ -358,7 +363,12 @@ pub fn Trellis.count_by_weight(self, max_bytes: ByteLimit = 1 << 30) -> List<Nat
     refusal.needed == @plan.counting_bytes() and refusal.max_bytes == max_bytes
   }
 
-  claim if fails { weights.count never called }
+  // A refusal sets nothing aside for the states, and a count sets aside what the plan told of.
+  claim if fails {
+    weights.count never called and weights.new_layer never called
+  }
+
+  claim if succeeds { weights.made_layers_of(@plan.counting_bytes()) }
   claim if succeeds {
     result.size == length + 1 and every weight, count in result {
       count.value()

@@ -15,20 +15,48 @@ import ./words { all_words, has_one, is_word, weight_of }
 // No count is more than the number of codewords, which is 2^dimension.
 fn limbs_for(dimension: Size) -> Size { dimension / 64 + 1 }
 
+// The most counts that any of these layers has.
+spec fn most_counts(widths: [Size]) -> Int {
+  width = widths.last() else return 0
+  max(most_counts(widths[..widths.size - 1]), (1 << width) * widths.size)
+}
+
+// Two copies of the largest layer, whose counts each have room for dimension + 1 bits.
+pub spec fn bytes_for(widths: [Size], dimension: Int) -> Int {
+  2 * most_counts(widths) * 8 * (dimension + 1).ceil_div(64)
+}
+
 fn largest_layer(widths: [Size], dimension: Size) -> i128 {
   claim if widths.size > 0 { result >= limbs_for(dimension) }
+  claim 2 * 8 * result == bytes_for(widths, dimension)
 
   var most: i128 = 0
-  for layer, width in widths { most = max(most, i128(1 << width) * (layer + 1)) }
+  for layer, width in widths {
+    invariant most == most_counts(widths[..layer])
+
+    most = max(most, i128(1 << width) * (layer + 1))
+  }
+
   most * limbs_for(dimension)
 }
 
 pub fn working_bytes(widths: [Size], dimension: Size) -> i128 {
+  claim result == bytes_for(widths, dimension)
+
   2 * 8 * largest_layer(widths, dimension)
+}
+
+// A claim can't ask about calls of `List.filled`, so the states' memory all comes from here.
+fn new_layer(size: Size) -> List<u64> { List.filled(size, u64(0)) }
+
+// Just two layers were allocated, and they have this many bytes between them.
+pub spec fn made_layers_of(bytes: Int) -> Bool {
+  new_layer.calls.size == 2 and every new_layer(_) returned layer { 2 * 8 * layer.size == bytes }
 }
 
 pub fn count(sections: [Section], widths: [Size], dimension: Size) -> List<Nat> {
   proved require are_chained(sections, widths) and merges_in(sections) == dimension
+  claim made_layers_of(bytes_for(widths, dimension))
   claim result.size == widths.size
   claim every weight, paths in result {
     paths.value() == all_words(sections.size)
@@ -37,7 +65,7 @@ pub fn count(sections: [Section], widths: [Size], dimension: Size) -> List<Nat> 
 
   limbs = limbs_for(dimension)
   size = Int(largest_layer(widths, dimension))
-  var before = List.filled(size, u64(0)), after = List.filled(size, u64(0))
+  var before = new_layer(size), after = new_layer(size)
   before[0] = 1
   proof big.fits_in_limbs(power(2, dimension), dimension + 1)
   proof first_layer_has_one_path(sections, before, limbs)

@@ -38,6 +38,20 @@ test "counting allocates what the plan told of" {
   expect 0 <= i128(allocated) - graph.plan.counting_bytes() <= 64 * code.length()
 }
 
+// A count takes another limb at each multiple of 64. The limit leaves room for the results, which
+// is less than one more limb for the states would take.
+test "counting allocates what the plan told of, however many limbs a count takes" {
+  (half, dimension) =
+    each((10, 191), (10, 192), (6, 255), (6, 256), (6, 511), (6, 512), (6, 1024), (6, 2048))
+  code = sent_twice(half, unchecked: dimension - half)
+  expect code.dimension() == dimension
+
+  graph = code.plan(own_order).build()
+  told = graph.plan.counting_bytes()
+  allocated = sim.bytes_allocated(() => { _ = graph.count_by_weight(told) })
+  expect 0 <= i128(allocated) - told <= (32 + dimension / 8) * (code.length() + 1)
+}
+
 test "neither a plan nor a refusal sets memory aside for the states" {
   var rng = random.new(1)
   code = Code.new(model.wide_matrix(edit rng, 20, 4))
