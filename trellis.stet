@@ -139,6 +139,13 @@ pub spec fn Plan.is_codeword(self, word: [u8]) -> Bool {
 // size of the matrix.
 pub fn Code.plan(self, options: Options = Options {}) -> Plan fails TooManyStates {
   spec in_own_order = sizes.states_in(@checks.widths())
+  spec in_found_order = sizes.states_in(search.narrowest(@checks, options.order_tries).widths())
+  spec needed = min(in_own_order, in_found_order)
+
+  // The code is judged by the best order that's found in all of the caller's tries.
+  claim succeeds == (needed <= options.max_states)
+  claim if succeeds { result.states == needed }
+  claim if fails refusal { refusal.needed.value() == needed }
 
   claim if succeeds {
     result.states <= options.max_states and result.states <= in_own_order

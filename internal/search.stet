@@ -19,6 +19,7 @@ type Walk { checks: Checks, widths: List<Size> }
 // always gets the same order.
 pub fn narrowest(start: Checks, tries: Size) -> Checks {
   claim result.columns.size == start.columns.size and are_same_code(result.rows, start.rows)
+  claim Walk.slide.calls.size == tries
 
   var walk = Walk { checks: start, widths: start.widths() }, rng = random.new(0)
   var states = walk.states()

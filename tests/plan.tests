@@ -84,6 +84,19 @@ test "a code that's far over the limit in its own order is accepted in a better 
   expect sent_twice(70).plan(Options { order_tries: 3000 }).states < 1000
 }
 
+test "a long code is accepted at the states of the order that's found, and refused just under" {
+  set_time_limit(120s)
+  code = sent_twice(300)
+  expect code.plan(Options { order_tries: 0 }) fails TooManyStates { .. }
+
+  states = code.plan().states
+  expect states <= 1129
+  expect code.plan(Options { max_states: states }).states == states
+
+  refusal = TooManyStates { needed: Nat.from_u64(u64(states)), max_states: states - 1 }
+  expect code.plan(Options { max_states: states - 1 }) fails refusal
+}
+
 test "a code of one bit has only one order" {
   plan = Code.parse(each("0", "1")).plan()
   expect plan.order() == [0] and plan.states == 2
