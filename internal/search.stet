@@ -21,10 +21,22 @@ pub fn narrowest(start: Checks, tries: Size) -> Checks {
   claim result.columns.size == start.columns.size and are_same_code(result.rows, start.rows)
   claim Walk.slide.calls.size == tries
 
+  // The start and each try are measured, and none measures less than the order that's returned.
+  claim Walk.states.calls.size == tries + 1
+  claim any Walk.states(kept) returned least {
+    identical(kept.checks, result) and every Walk.states(_) returned other { not (other < least) }
+  }
+
   var walk = Walk { checks: start, widths: start.widths() }, rng = random.new(0)
   var states = walk.states()
   var best = start, fewest = states
   for done in 0..tries {
+    invariant any Walk.states(kept) returned least {
+      identical(kept.checks, best) and identical(least, fewest)
+    }
+
+    invariant every Walk.states(_) returned other { not (other < fewest) }
+
     slack = starting_slack * rng.float() * (F64(tries - done) / F64(tries)).powi(2)
     from = rng.below(start.columns.size)
     step = if rng.chance(0.5) { 1 } else { -1 }
