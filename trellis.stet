@@ -236,8 +236,10 @@ pub fn Plan.decoding_bytes(self) -> Size { viterbi.table_bytes(@widths) }
 // The working memory that `count_by_weight` allocates, and frees before it returns.
 pub fn Plan.counting_bytes(self) -> i128 {
   claim never allocates
+  claim never panics
   claim result == weights.bytes_for(@widths, @checks.columns.size - @checks.rows.size)
 
+  proof sizes.no_layer_is_too_wide(@widths)
   weights.working_bytes(@widths, @checks.dimension())
 }
 

@@ -208,7 +208,13 @@ fn add_check(edit checks: [Check], from: Size, to: Size) {
   proof sums_are_met_alike(checks[to].bits, (old checks)[to].bits, (old checks)[from].bits)
 }
 
-pub fn Checks.dimension(self) -> Size { @columns.size - @rows.size }
+pub fn Checks.dimension(self) -> Size {
+  claim never panics
+
+  // Each check opens at a position of its own.
+  proof pigeonhole_in_range(@rows, check => check.opens_at, 0, @columns.size)
+  @columns.size - @rows.size
+}
 
 // Whether a word with ones at just these bits has an even number of them in every check.
 pub fn Checks.are_met_by(self, ones: BitSet) -> Bool {

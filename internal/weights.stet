@@ -26,13 +26,21 @@ pub spec fn bytes_for(widths: [Size], dimension: Int) -> Int {
   2 * most_counts(widths) * 8 * (dimension + 1).ceil_div(64)
 }
 
+// No `max_states` allows more than this.
+pub spec fn is_plannable(widths: [Size], dimension: Int) -> Bool {
+  dimension < widths.size <= 1 << 32 and every width in widths { width <= 32 }
+}
+
 fn largest_layer(widths: [Size], dimension: Size) -> i128 {
+  proved require is_plannable(widths, dimension)
+  claim never panics
+  claim 0 <= result <= 1 << 96
   claim if widths.size > 0 { result >= limbs_for(dimension) }
   claim 2 * 8 * result == bytes_for(widths, dimension)
 
   var most: i128 = 0
   for layer, width in widths {
-    invariant most == most_counts(widths[..layer])
+    invariant most == most_counts(widths[..layer]) and 0 <= most <= 1 << 64
 
     most = max(most, i128(1 << width) * (layer + 1))
   }
@@ -41,6 +49,7 @@ fn largest_layer(widths: [Size], dimension: Size) -> i128 {
 }
 
 pub fn working_bytes(widths: [Size], dimension: Size) -> i128 {
+  proved require is_plannable(widths, dimension)
   claim result == bytes_for(widths, dimension)
 
   2 * 8 * largest_layer(widths, dimension)
@@ -56,6 +65,7 @@ pub spec fn made_layers_of(bytes: Int) -> Bool {
 
 pub fn count(sections: [Section], widths: [Size], dimension: Size) -> List<Nat> {
   proved require are_chained(sections, widths) and merges_in(sections) == dimension
+  proved require is_plannable(widths, dimension)
   claim made_layers_of(bytes_for(widths, dimension))
   claim result.size == widths.size
   claim every weight, paths in result {

@@ -65,3 +65,9 @@ test "a code of dimension 192 is refused one byte under its need, and counted at
   for count in counts { total = total.add(count) }
   expect total == nat(1).shl(192)
 }
+
+// The largest layer has 2^30 states, each with 2^18 counts of 2^12 limbs.
+test "a need is exact even if it's too large for an Int" {
+  code = sent_twice(30, unchecked: (1 << 18) - 31)
+  expect code.plan(Options { ..own_order, max_states: 1 << 32 }).counting_bytes() == i128(1) << 64
+}
