@@ -38,3 +38,10 @@ pub fn reed_muller(variables: Size, degree: Size) -> Matrix {
     .filter(product => u64(product).count_ones() <= degree)
     .map(product => List.filled_by(1 << variables, at => u8(Int(at & product == product))))
 }
+
+// Each word is a half that's sent twice, so the layer between them has to remember the whole half.
+// It may start with some bits that no check touches.
+pub fn sent_twice(half: Size, unchecked: Size = 0) -> Matrix {
+  rows = List.filled_by(half, row => List.filled_by(2 * half, at => u8(Int(at % half == row))))
+  rows.map(row => List.filled(unchecked, u8(0)) + row)
+}
