@@ -239,7 +239,6 @@ pub fn Plan.counting_bytes(self) -> i128 {
   claim never panics
   claim result == weights.bytes_for(@widths, @checks.columns.size - @checks.rows.size)
 
-  proof sizes.no_layer_is_too_wide(@widths)
   weights.working_bytes(@widths, @checks.dimension())
 }
 

@@ -17,12 +17,6 @@ spec fn two_to_the(power: Int) -> Int {
 
 pub spec fn states_in(widths: [Size]) -> Int { widths.sum(width => two_to_the(width)) }
 
-pub proof fn no_layer_is_too_wide(widths: [Size]) {
-  require states_in(widths) <= 1 << 32
-
-  claim every width in widths { width <= 32 }
-}
-
 // Returns the number of states, or none if that's over the limit.
 pub fn states_within(widths: [Size], limit: StateLimit) -> Size? {
   claim (result is none) == (states_in(widths) > limit)
