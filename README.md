@@ -67,14 +67,17 @@ These hold for any matrix that you give `Code.new`, any options and any confiden
 - **The best two words.** Both are codewords, they differ, and their scores are right. No codeword beats the best one, and no other beats the runner-up, which is missing only if there's no other codeword. This covers the vector code, so no state's cost wraps.
 - **Exact counts.** Each is the number of codewords of that weight, however large, so no sum wraps or carries into the next count.
 - **A minimal trellis for its order.** Every state is on some codeword's path. If two codewords are in different states of a layer, the start of one and the end of the other don't make a codeword, so no trellis could put them in one state.
-- **The limit.** A plan's `widths` are those of the trellis that `build` makes. Its `states` is their total, and is never over `max_states` or more than your own bit order needs. A code that fits in your own order is never refused, and a refusal's `needed` is over the limit and no more than your own order needs.
+- **The limit on states.** A plan's `widths` are those of the trellis that `build` makes. Its `states` is their total. A code needs the states of your own order or of the one that the search finds, whichever has fewer. It's accepted just if that number is within `max_states`, and the plan's `states` or the refusal's `needed` is that number.
+- **The search.** It makes exactly `order_tries` tries, however long the code, and returns the best order that it met, by its own estimate of the states. That the estimate is good and that the tries get anywhere is only tested.
+- **The limit on counting.** A count is refused just if `counting_bytes()` is over `max_bytes`. The error holds those two numbers, and comes before any layer of counts is made.
+- **Counting memory.** A count makes two layers of counts, which have exactly `counting_bytes()` bytes between them, for a code of any dimension. Each is just the size of the largest layer. Working out that figure never allocates, overflows or panics.
 - **Decoding memory.** The table that `build` makes has exactly `decoding_bytes()` bytes. The loops that go from one layer to the next don't allocate, in decoding or in counting.
 - **Refusals.** `Code.new` refuses just a matrix that's empty, uneven or not all bits. `decode` refuses just a wrong number of confidences or too large a total, and it always ends and never panics.
 
-Apart from `decode`, the proofs cover calls that return. `Code.new`, `plan`, `build` and `count_by_weight` are proved never to loop forever, but not to be free of panics, and their indexes and sums that aren't proved safe are checked at run time. So are the layer and the state that you give `next`. The proofs rely on the claims of Stet's `bitset` and `big`.
+Apart from `decode` and `counting_bytes`, the proofs cover calls that return. `Code.new`, `plan`, `build` and `count_by_weight` are proved never to loop forever, but not to be free of panics, and their indexes and sums that aren't proved safe are checked at run time. So are the layer and the state that you give `next`. The proofs rely on the claims of Stet's `bitset` and `big`.
 
 ## What's only tested
 - **Reading text, `has` and `dimension`** are compared with trying every word, on generated codes of up to 11 bits. Each of the first 256 characters, and a sample of the others, is tried between two rows of text. `has` and `dimension` are also tried on codes of up to 200 bits.
-- **How good the order is.** By default the search finds the best order of the Golay code and of shuffled Reed-Muller codes of 32 and 64 bits, and gets the two BCH codes above down to the states in the table. That a code is accepted at exactly the states of the order that's found, and that a refusal gives that number, is tested on generated codes.
-- **What's really allocated.** On four codes, whose counts take one to three machine words, the bytes that `build` and `count_by_weight` ask of the heap are those that the plan gave, plus at most 192 for each bit of the code. That's the only check on `counting_bytes()`, apart from one worked example. Decoding is measured to allocate only its two words, and planning or refusing to allocate no states.
-- **That the calls return, and that optimized code agrees.** Paths, minimality, decoding and counts are compared with trying every word on generated codes, and decoding with a plain syndrome decoder on codes of up to 80 bits. Counts are compared with published ones and with formulas. Edges are followed through layers of up to 2^31 states, which is wider than any limit allows. The built program decodes and counts a code with two million states, and decodes one with a layer of 2^26.
+- **How good the order is.** By default the search finds the best order of the Golay code and of shuffled Reed-Muller codes of 32 and 64 bits, and gets the two BCH codes above down to the states in the table. It also finds orders that fit for interleaved codes of 600 and 12,060 bits, and with 100,000 tries for one of 2,200.
+- **What's really allocated.** On four codes, whose counts take one to three machine words, the bytes that `build` and `count_by_weight` ask of the heap are those that the plan gave, plus at most 192 for each bit of the code. The proofs give the sizes of the table and the two layers, but not that nothing else is allocated. So counting is also measured at eight dimensions from 191 to 2,048, where it takes `counting_bytes()` and room for its results. Decoding is measured to allocate only its two words, a plan or its refusal to allocate no states, and a refused count to allocate nothing.
+- **That the calls return, and that optimized code agrees.** Paths, minimality, decoding and counts are compared with trying every word on generated codes, and decoding with a plain syndrome decoder on codes of up to 80 bits. Counts are compared with published ones and with formulas. Edges are followed through layers of up to 2^31 states, which is wider than any limit allows. The built program decodes and counts a code with two million states, decodes one with a layer of 2^26, and counts one that needs exactly the default 2^30 bytes.
