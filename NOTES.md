@@ -12,11 +12,18 @@ None.
 6. The counts by weight are exact, however large they get.
 7. No trellis in the same bit order has fewer states, and trying other orders never leaves me with more states than my own order has.
 8. A count that needs more bytes than my limit is refused before memory is set aside for it, and no other count is refused.
+9. Every message encodes to a codeword, and every codeword is the word of exactly one message. Reading that word, or decoding to it, gives that message, whatever order the trellis uses.
+10. A code made from a generator has just the sums of my rows as its words, and encodes by those rows. A systematic code puts my message at its positions.
+11. The generator and the check matrix that a code gives me describe that same code.
+12. Choosing message positions changes no plan, count or decoded word.
+13. A long code with few checks takes no memory that grows with the square of its length, unless I ask for its generator or make the code from one.
 
 ## Other rules
 - When words tie, any of them may be the best, and the runner-up is a different word with the same score. The same matrix, options and confidences always give the same answer, but other options may break a tie another way.
 - The search for an order has a fixed seed. It runs before `max_states` is applied, so that limit never changes which order is found.
-- A matrix needs at least one row and one column. For a code with no checks, give a row of zeros.
+- A matrix needs at least one row and one column. For a code with no checks, give a row of zeros. A generator needs a row too, so a code of dimension 0 can only be made from checks.
 - In a matrix's text, a line ends at LF, CR or a form feed. Only spaces and tabs may come between a row's bits, and a byte order mark at the start is skipped.
-- Errors count a matrix's rows and columns from 1, leaving out blank lines and spaces. Layers, states and the bits in `order()` count from 0.
+- Errors count a matrix's rows and columns from 1, leaving out blank lines and spaces. Layers, states, the bits in `order()`, message positions and the place of a value that isn't a bit in a message or a word count from 0.
+- If a message or a word has several values that aren't bits, the refusal names the first. A negative message position is refused as outside the word.
+- The check matrix that a code gives me is its reduced one, so its rows needn't be the ones that I gave.
 - Calling `next` with a layer or a state that doesn't exist is the caller's bug, and panics. So does a `max_states` below 1 or above 2^32, or a `max_bytes` below 0.
