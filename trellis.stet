@@ -56,7 +56,7 @@ pub fn Code.new(rows: [List<u8>]) -> Code fails MatrixError {
     if row.size != rows[0].size { fail :uneven_row(index + 1) }
   }
 
-  Code { checks: checks.reduce(rows[0].size, rows.map(row => ones_of(row))) }
+  Code { checks: checks.reduce(checks.own_order(rows[0].size), rows.map(row => ones_of(row))) }
 }
 
 // Two rows that were read as one would make a valid matrix for some other code, so this has more

@@ -87,28 +87,42 @@ pub spec fn are_same_code(a: [Check], b: [Check]) -> Bool {
   every word: List<u8> { meets_all(word, a) == meets_all(word, b) }
 }
 
-// Adds rows to each other until they're in minimal-span form, and drops those that cancel out.
-pub fn reduce(length: Size, take rows: List<BitSet>) -> Checks {
-  claim order_of(result.columns) == range_list(0, length)
+// The order that leaves each bit where the caller has it.
+pub fn own_order(length: Size) -> List<Int> {
+  claim result == range_list(0, length)
+
+  List.filled_by(length, bit => Int(bit))
+}
+
+// Adds rows to each other until they're in minimal-span form for this order of the bits, and drops
+// those that cancel out.
+pub fn reduce(order: [Int], take rows: List<BitSet>) -> Checks {
+  proved require is_permutation(order, range_list(0, order.size))
+  claim order_of(result.columns) == order
   claim every word: List<u8> {
     meets_all(word, result.rows) == every row in rows { meets(word, row) }
   }
 
-  var columns = List.filled_by(length, bit => Column { bit })
+  var unmoved = 0
+  while unmoved < order.size and order[unmoved] == unmoved { unmoved += 1 }
+
+  var columns = order.map(bit => Column { bit })
   var checks = List<Check>()
   for done, row in take rows {
+    invariant is_half_reduced(checks, columns, order, order.size)
+
     // The checks are for the same code as the rows so far.
     invariant every word: List<u8> {
       meets_all(word, checks) == every index in 0..done { meets(word, (old rows)[index]) }
     }
 
-    add_row(edit checks, edit columns, row)
+    add_row(edit checks, edit columns, unmoved, row)
   }
 
   // Adding a check that opens later doesn't move where this one opens, so go from the end.
-  for position in reverse 0..length {
+  for position in reverse 0..order.size {
     // The checks that open from here on are finished.
-    invariant is_half_reduced(checks, columns, length, position)
+    invariant is_half_reduced(checks, columns, order, position)
 
     find_closing(edit checks, edit columns, position)
   }
@@ -117,10 +131,8 @@ pub fn reduce(length: Size, take rows: List<BitSet>) -> Checks {
 }
 
 // Each check opens at a position of its own, and those that open at `done` or later close at one.
-spec fn is_half_reduced(checks: [Check], columns: [Column], length: Int, done: Int) -> Bool {
-  spec order = range_list(0, length)
-  columns.size == length
-    and (every position, column in columns { column.bit == position })
+spec fn is_half_reduced(checks: [Check], columns: [Column], order: [Int], done: Int) -> Bool {
+  order_of(columns) == order
     and openers_are_right(checks, columns, order)
     and (every index, check in checks {
       if check.opens_at >= done {
@@ -136,29 +148,30 @@ spec fn is_half_reduced(checks: [Check], columns: [Column], length: Int, done: I
     }
 }
 
-// Adds checks to a row until it opens where none of them does, or cancels out.
-fn add_row(edit checks: List<Check>, edit columns: [Column], take row: BitSet) {
-  spec length = (old columns).size
-  proved require is_half_reduced(checks, columns, length, length)
-  claim is_half_reduced(checks, columns, length, length)
+// Adds checks to a row until it opens where none of them does, or cancels out. The first
+// `unmoved` bits are in their own order, so a row's leading zeros there are skipped 64 at a time.
+fn add_row(edit checks: List<Check>, edit columns: [Column], unmoved: Size, take row: BitSet) {
+  spec order = order_of(old columns)
+  proved require unmoved <= order.size and every at in 0..unmoved { order[at] == at }
+  proved require is_half_reduced(checks, columns, order, order.size)
+  claim is_half_reduced(checks, columns, order, order.size)
   claim every word: List<u8> {
     meets_all(word, checks) == (meets_all(word, old checks) and meets(word, row))
   }
 
   var bits = row
-  while bits.first_from(0) is some(first) {
-    decreases max(0, length - (bits.first_from(0) else length))
+  for first in min(bits.first_from(0) else unmoved, unmoved)..columns.size {
+    invariant columns == old columns and identical(checks, old checks)
+    invariant every earlier in 0..first { not bits.has(order[earlier]) }
     invariant every word: List<u8> {
       if meets_all(word, checks) { meets(word, bits) == meets(word, old row) }
     }
 
+    if not bits.has(columns[first].bit) { continue }
     if columns[first].opener is some(other) {
       spec before = bits
       bits.toggle_all(checks[other].bits)
       proof sums_are_met_alike(bits, before, checks[other].bits)
-
-      // Both began at this bit, so their sum begins later.
-      prove every bit in 0..=first { not bits.has(bit) }
     } else {
       columns[first].opener = checks.size
       checks.push(Check { bits, opens_at: first, closes_at: first })
@@ -166,21 +179,22 @@ fn add_row(edit checks: List<Check>, edit columns: [Column], take row: BitSet) {
     }
   }
 
+  if bits.first_from(0) is not none { panic("a check has a bit that's outside the word") }
   proof empty_check_is_met(bits)
 }
 
 // Adds checks to the one that opens here, until it closes where none of them does.
 fn find_closing(edit checks: [Check], edit columns: [Column], position: Size) {
-  spec length = (old columns).size
-  proved require position < length and is_half_reduced(checks, columns, length, position + 1)
-  claim is_half_reduced(checks, columns, length, position) and are_same_code(checks, old checks)
+  spec order = order_of(old columns)
+  proved require position < order.size and is_half_reduced(checks, columns, order, position + 1)
+  claim is_half_reduced(checks, columns, order, position) and are_same_code(checks, old checks)
 
   index = columns[position].opener else return
   for last in reverse position..columns.size {
-    invariant columns == old columns and is_half_reduced(checks, columns, length, position + 1)
-    invariant every later in last..length { not checks[index].bits.has(later) }
+    invariant columns == old columns and is_half_reduced(checks, columns, order, position + 1)
+    invariant every later in last..order.size { not checks[index].bits.has(order[later]) }
 
-    if not checks[index].bits.has(last) { continue }
+    if not checks[index].bits.has(columns[last].bit) { continue }
     if columns[last].closer is some(other) {
       add_check(edit checks, other, index)
     } else {

@@ -1,13 +1,14 @@
 import random
 import ../tests/model
 
-test "after any swaps, the checks are for the same code and the trellis is still minimal" (
+test "in any order and after any swaps, the checks are for the same code and the trellis is minimal" (
   seed: Int,
 ) {
   matrix = model.small_matrix(seed)
   length = matrix[0].size
-  var checks = reduce(length, matrix.map(row => ones(row))), rng = random.stream(seed, 1)
-  var order: List<Size> = List.filled_by(length, bit => bit)
+  var order: List<Size> = List.filled_by(length, bit => bit), rng = random.stream(seed, 1)
+  if each(false, true) { rng.shuffle(edit order) }
+  var checks = reduce(order, matrix.map(row => ones(row)))
   for _ in 0..rng.below(6 * length - 5) {
     left = rng.below(length - 1)
     checks.swap_with_next(left)
