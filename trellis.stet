@@ -10,14 +10,15 @@ import ./internal/checks { Checks, meets, meets_all, order_of }
 import ./internal/search
 import ./internal/sections { Section, are_chained, bits_read, has_path, is_spliced, merges_in }
 import ./internal/sizes
+import ./internal/systematic { Systematic }
 import ./internal/viterbi { CostTable }
 import ./internal/weights
 import ./internal/words {
   all_words, has_one, is_word, meets_matrix, meets_row, score_of, weight_of,
 }
 
-// The words that meet every check of a parity-check matrix.
-pub type Code { checks: Checks }
+// The words that meet every check of a parity-check matrix, and the message that each one carries.
+pub type Code { checks: Checks, encoder: Systematic }
   // The bits are still in the caller's own order, which `plan` compares its choice with.
   claim order_of(@checks.columns) == range_list(0, @checks.columns.size)
 
@@ -56,7 +57,8 @@ pub fn Code.new(rows: [List<u8>]) -> Code fails MatrixError {
     if row.size != rows[0].size { fail :uneven_row(index + 1) }
   }
 
-  Code { checks: checks.reduce(checks.own_order(rows[0].size), rows.map(row => ones_of(row))) }
+  reduced = checks.reduce(checks.own_order(rows[0].size), rows.map(row => ones_of(row)))
+  Code { encoder: Systematic.new(reduced), checks: reduced }
 }
 
 // Two rows that were read as one would make a valid matrix for some other code, so this has more
@@ -102,6 +104,54 @@ fn ones_of(word: [u8]) -> BitSet {
   }
 
   ones
+}
+
+// Where each bit of a message appears in its word.
+pub fn Code.message_positions(self) -> List<Size>? { @encoder.positions }
+
+// Positions count from 0.
+pub type EncodeError = wrong_length(given: Int, expected: Int) | not_a_bit(position: Int)
+
+EncodeError is Shown {
+  fn text(self) -> Text {
+    match self {
+      :wrong_length(given, expected) =>
+        "the message has {given.with_noun("bit", "bits")}, but needs {expected}"
+      :not_a_bit(position) => "position {position} of the message isn't 0 or 1"
+    }
+  }
+}
+
+// Returns the word for a message, which has `dimension()` bits.
+pub fn Code.encode(self, message: [u8]) -> List<u8> fails EncodeError {
+  if message.size != @dimension() { fail :wrong_length(message.size, @dimension()) }
+  if message.find_where(bit => bit > 1) is some(at) { fail :not_a_bit(at) }
+  @encoder.encode(message)
+}
+
+pub type ReadError =
+  | wrong_length(given: Int, expected: Int)
+  | not_a_bit(position: Int)
+  | not_a_codeword
+
+ReadError is Shown {
+  fn text(self) -> Text {
+    match self {
+      :wrong_length(given, expected) =>
+        "the word has {given.with_noun("bit", "bits")}, but needs {expected}"
+      :not_a_bit(position) => "position {position} of the word isn't 0 or 1"
+      :not_a_codeword => "the word isn't a codeword"
+    }
+  }
+}
+
+// Returns the message of a codeword. It never corrects a word.
+pub fn Code.read_message(self, word: [u8]) -> List<u8> fails ReadError {
+  if word.size != @length() { fail :wrong_length(word.size, @length()) }
+  if word.find_where(bit => bit > 1) is some(at) { fail :not_a_bit(at) }
+  message = @encoder.message_of(word)
+  if @encoder.encode(message) != word { fail :not_a_codeword }
+  message
 }
 
 pub type StateLimit = sizes.StateLimit

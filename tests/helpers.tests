@@ -13,3 +13,21 @@ pub fn sent_twice(half: Size, unchecked: Size = 0) -> Code {
 }
 
 pub fn nat(number: Int) -> Nat { Nat.from_u64(u64(number)) }
+
+pub fn bits(text: Str) -> List<u8> { text.bytes.map(symbol => symbol - '0') }
+
+// The code in README.md.
+pub fn hamming() -> Code { Code.parse("1101100\n1011010\n0111001") }
+
+// The code in examples/demo.stet.
+pub fn demo_code() -> Code {
+  Code.parse("""
+    1011001011001000
+    0110100110100100
+    1100011100010010
+    0011110001010001
+    1001100100111000
+    0101010010011100
+    1111111111111111
+    """)
+}

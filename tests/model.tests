@@ -124,3 +124,21 @@ pub fn counts_by_weight(matrix: Matrix) -> List<Int> {
     weight => words.count(word => word.count(bit => bit == 1) == weight),
   )
 }
+
+pub fn bits_at(word: [u8], positions: [Size]) -> List<u8> { positions.map(at => word[at]) }
+
+// A position is fixed by others if it tells no more of the words apart than they do.
+pub fn is_fixed(words: [List<u8>], taken: [Size], position: Size) -> Bool {
+  Set.of(words.map(word => bits_at(word, taken + [position]))).size
+    == Set.of(words.map(word => bits_at(word, taken))).size
+}
+
+// Takes each position in turn, unless it's fixed by those already taken.
+pub fn free_positions(words: [List<u8>], order: [Size]) -> List<Size> {
+  var taken = List<Size>()
+  for position in order {
+    if not is_fixed(words, taken, position) { taken.push(position) }
+  }
+
+  taken
+}
