@@ -109,6 +109,16 @@ fn ones_of(word: [u8]) -> BitSet {
 // Where each bit of a message appears in its word.
 pub fn Code.message_positions(self) -> List<Size>? { @encoder.positions }
 
+// This is wrong_count(given, needed), or else outside, repeated or fixed, with the first bad
+// position.
+pub type PositionError = systematic.PositionError
+
+// Returns a code with the same words, which has bit i of a message at `positions[i]`.
+pub fn Code.with_message_positions(self, positions: [Int]) -> Code fails PositionError {
+  // The checks are kept as they are, so that even a tie is decoded as before.
+  Code { checks: @checks, encoder: Systematic.at(@checks, positions) }
+}
+
 // Positions count from 0.
 pub type EncodeError = wrong_length(given: Int, expected: Int) | not_a_bit(position: Int)
 

@@ -142,3 +142,9 @@ pub fn free_positions(words: [List<u8>], order: [Size]) -> List<Size> {
 
   taken
 }
+
+pub fn random_order(edit rng: random.Rng, length: Size) -> List<Size> {
+  var order: List<Size> = List.filled_by(length, at => at)
+  rng.shuffle(edit order)
+  order
+}
