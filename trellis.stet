@@ -106,6 +106,10 @@ fn ones_of(word: [u8]) -> BitSet {
   ones
 }
 
+fn word_of(ones: BitSet, length: Size) -> List<u8> {
+  List.filled_by(length, at => u8(Int(ones.has(at))))
+}
+
 // Where each bit of a message appears in its word.
 pub fn Code.message_positions(self) -> List<Size>? { @encoder.positions }
 
@@ -162,6 +166,17 @@ pub fn Code.read_message(self, word: [u8]) -> List<u8> fails ReadError {
   message = @encoder.message_of(word)
   if @encoder.encode(message) != word { fail :not_a_codeword }
   message
+}
+
+// Row i is the word for message bit i alone. It takes a byte for each bit of each row.
+pub fn Code.generator(self) -> List<List<u8>> {
+  List.filled_by(@dimension(), index => @encoder.encode(word_of(BitSet.of([index]), @dimension())))
+}
+
+// The rows are independent, except that a code with no checks has one row of zeros.
+pub fn Code.check_matrix(self) -> List<List<u8>> {
+  if @checks.rows.is_empty() { return [List.filled(@length(), u8(0))] }
+  @checks.rows.map(check => word_of(check.bits, @length()))
 }
 
 pub type StateLimit = sizes.StateLimit

@@ -16,6 +16,8 @@ pub fn nat(number: Int) -> Nat { Nat.from_u64(u64(number)) }
 
 pub fn bits(text: Str) -> List<u8> { text.bytes.map(symbol => symbol - '0') }
 
+pub fn rows(text: Str) -> Matrix { text.words().map(row => bits(row)) }
+
 // The code in README.md.
 pub fn hamming() -> Code { Code.parse("1101100\n1011010\n0111001") }
 

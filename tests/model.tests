@@ -148,3 +148,12 @@ pub fn random_order(edit rng: random.Rng, length: Size) -> List<Size> {
   rng.shuffle(edit order)
   order
 }
+
+pub fn sum_of_rows(generator: Matrix, message: [u8], length: Size) -> List<u8> {
+  var word = List.filled(length, u8(0))
+  for index, row in generator {
+    for at, bit in row { word[at] ^= bit & message[index] }
+  }
+
+  word
+}
