@@ -51,14 +51,17 @@ pub fn Code.new(rows: [List<u8>]) -> Code fails MatrixError {
     }
   }
 
+  validate_matrix(rows)
+  reduced = checks.reduce(checks.own_order(rows[0].size), rows.map(row => checks.ones_of(row)))
+  Code { encoder: Systematic.new(reduced), checks: reduced }
+}
+
+fn validate_matrix(rows: [List<u8>]) fails MatrixError {
   if rows.is_empty() or rows[0].is_empty() { fail :empty }
   for index, row in rows {
     if row.find_where(bit => bit > 1) is some(at) { fail :not_a_bit(index + 1, at + 1) }
     if row.size != rows[0].size { fail :uneven_row(index + 1) }
   }
-
-  reduced = checks.reduce(checks.own_order(rows[0].size), rows.map(row => ones_of(row)))
-  Code { encoder: Systematic.new(reduced), checks: reduced }
 }
 
 // Two rows that were read as one would make a valid matrix for some other code, so this has more
@@ -67,7 +70,9 @@ const line_ends = ascii_set("\n\r\u{c}")
 const byte_order_mark = "\u{feff}"
 
 // Reads a matrix with a row of 0s and 1s on each line. Spaces, tabs and blank lines are ignored.
-pub fn Code.parse(text: Str) -> Code fails MatrixError {
+pub fn Code.parse(text: Str) -> Code fails MatrixError { Code.new(parse_rows(text)) }
+
+fn parse_rows(text: Str) -> List<List<u8>> fails MatrixError {
   var rows = List<List<u8>>()
   for line in text.trim_prefix(byte_order_mark).split_in(line_ends) {
     if line.is_blank() { continue }
@@ -81,7 +86,7 @@ pub fn Code.parse(text: Str) -> Code fails MatrixError {
     rows.push(row)
   }
 
-  Code.new(rows)
+  rows
 }
 
 // The number of bits in a word.
@@ -91,23 +96,7 @@ pub fn Code.length(self) -> Size { @checks.columns.size }
 pub fn Code.dimension(self) -> Size { @checks.dimension() }
 
 pub fn Code.has(self, word: [u8]) -> Bool {
-  word.size == @length() and word.all(bit => bit <= 1) and @checks.are_met_by(ones_of(word))
-}
-
-fn ones_of(word: [u8]) -> BitSet {
-  claim every at: Int { result.has(at) == has_one(word, at) }
-  claim every other: List<u8> { meets(other, result) == meets_row(other, word) }
-
-  var ones = BitSet.new()
-  for at, bit in word {
-    if bit == 1 { ones.add(at) }
-  }
-
-  ones
-}
-
-fn word_of(ones: BitSet, length: Size) -> List<u8> {
-  List.filled_by(length, at => u8(Int(ones.has(at))))
+  word.size == @length() and word.all(bit => bit <= 1) and @checks.are_met_by(checks.ones_of(word))
 }
 
 // Where each bit of a message appears in its word.
@@ -170,13 +159,16 @@ pub fn Code.read_message(self, word: [u8]) -> List<u8> fails ReadError {
 
 // Row i is the word for message bit i alone. It takes a byte for each bit of each row.
 pub fn Code.generator(self) -> List<List<u8>> {
-  List.filled_by(@dimension(), index => @encoder.encode(word_of(BitSet.of([index]), @dimension())))
+  List.filled_by(
+    @dimension(),
+    index => @encoder.encode(checks.word_of(BitSet.of([index]), @dimension())),
+  )
 }
 
 // The rows are independent, except that a code with no checks has one row of zeros.
 pub fn Code.check_matrix(self) -> List<List<u8>> {
   if @checks.rows.is_empty() { return [List.filled(@length(), u8(0))] }
-  @checks.rows.map(check => word_of(check.bits, @length()))
+  @checks.rows.map(check => checks.word_of(check.bits, @length()))
 }
 
 pub type StateLimit = sizes.StateLimit

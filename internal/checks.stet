@@ -327,3 +327,19 @@ inline fn move_closers(edit rows: [Check], edit columns: [Column], left: Size) {
   if second.closer is some(index) { rows[index].closes_at = left }
   if first.closer is some(index) { rows[index].closes_at = right }
 }
+
+pub fn ones_of(word: [u8]) -> BitSet {
+  claim every at: Int { result.has(at) == has_one(word, at) }
+  claim every other: List<u8> { meets(other, result) == words.meets_row(other, word) }
+
+  var ones = BitSet.new()
+  for at, bit in word {
+    if bit == 1 { ones.add(at) }
+  }
+
+  ones
+}
+
+pub fn word_of(ones: BitSet, length: Size) -> List<u8> {
+  List.filled_by(length, at => u8(Int(ones.has(at))))
+}
