@@ -7,6 +7,8 @@ pub module
 import big { Nat }
 import bitset { BitSet }
 import ./internal/checks { Checks, meets, meets_all, order_of }
+import ./internal/encoder { Encoder }
+import ./internal/generator
 import ./internal/search
 import ./internal/sections { Section, are_chained, bits_read, has_path, is_spliced, merges_in }
 import ./internal/sizes
@@ -18,7 +20,7 @@ import ./internal/words {
 }
 
 // The words that meet every check of a parity-check matrix, and the message that each one carries.
-pub type Code { checks: Checks, encoder: Systematic }
+pub type Code { checks: Checks, encoder: Encoder }
   // The bits are still in the caller's own order, which `plan` compares its choice with.
   claim order_of(@checks.columns) == range_list(0, @checks.columns.size)
 
@@ -53,7 +55,17 @@ pub fn Code.new(rows: [List<u8>]) -> Code fails MatrixError {
 
   validate_matrix(rows)
   reduced = checks.reduce(checks.own_order(rows[0].size), rows.map(row => checks.ones_of(row)))
-  Code { encoder: Systematic.new(reduced), checks: reduced }
+  Code { encoder: :at_positions(Systematic.new(reduced)), checks: reduced }
+}
+
+// This holds the first `row` that's zero or a sum of earlier rows, counted from 1.
+pub type DependentRow = generator.DependentRow
+
+// Takes the rows of a generator matrix. A message's word is the sum of the rows where it has a 1.
+pub fn Code.from_generator(rows: [List<u8>]) -> Code fails MatrixError | DependentRow {
+  validate_matrix(rows)
+  (by_rows, reduced) = generator.from_rows(rows, rows[0].size)
+  Code { checks: reduced, encoder: :by_rows(by_rows) }
 }
 
 fn validate_matrix(rows: [List<u8>]) fails MatrixError {
@@ -71,6 +83,11 @@ const byte_order_mark = "\u{feff}"
 
 // Reads a matrix with a row of 0s and 1s on each line. Spaces, tabs and blank lines are ignored.
 pub fn Code.parse(text: Str) -> Code fails MatrixError { Code.new(parse_rows(text)) }
+
+// Reads a generator matrix, which is written as for `parse`.
+pub fn Code.parse_generator(text: Str) -> Code fails MatrixError | DependentRow {
+  Code.from_generator(parse_rows(text))
+}
 
 fn parse_rows(text: Str) -> List<List<u8>> fails MatrixError {
   var rows = List<List<u8>>()
@@ -99,8 +116,8 @@ pub fn Code.has(self, word: [u8]) -> Bool {
   word.size == @length() and word.all(bit => bit <= 1) and @checks.are_met_by(checks.ones_of(word))
 }
 
-// Where each bit of a message appears in its word.
-pub fn Code.message_positions(self) -> List<Size>? { @encoder.positions }
+// Where each bit of a message appears in its word. A code that's made from a generator has none.
+pub fn Code.message_positions(self) -> List<Size>? { @encoder.positions() }
 
 // This is wrong_count(given, needed), or else outside, repeated or fixed, with the first bad
 // position.
@@ -109,7 +126,7 @@ pub type PositionError = systematic.PositionError
 // Returns a code with the same words, which has bit i of a message at `positions[i]`.
 pub fn Code.with_message_positions(self, positions: [Int]) -> Code fails PositionError {
   // The checks are kept as they are, so that even a tie is decoded as before.
-  Code { checks: @checks, encoder: Systematic.at(@checks, positions) }
+  Code { checks: @checks, encoder: :at_positions(Systematic.at(@checks, positions)) }
 }
 
 // Positions count from 0.

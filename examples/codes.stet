@@ -1,4 +1,4 @@
-// Parity-check matrices of some well-known codes, for the examples and the tests.
+// Matrices of some well-known codes, for the examples and the tests. All but `shifts` are checks.
 
 pub type Matrix = List<List<u8>>
 
@@ -18,6 +18,15 @@ pub fn cyclic(length: Size, generator: u64) -> Matrix {
   }
 
   rows
+}
+
+// The generator matrix whose rows are this pattern, starting at each position where it fits.
+pub fn shifts(length: Size, pattern: [u8]) -> Matrix {
+  spare = length - pattern.size
+  List.filled_by(
+    spare + 1,
+    row => List.filled(row, u8(0)) + pattern + List.filled(spare - row, u8(0)),
+  )
 }
 
 // Adds a bit that makes the weight of every word even.

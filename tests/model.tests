@@ -149,11 +149,29 @@ pub fn random_order(edit rng: random.Rng, length: Size) -> List<Size> {
   order
 }
 
-pub fn sum_of_rows(generator: Matrix, message: [u8], length: Size) -> List<u8> {
+pub fn sum_of_rows(generator: [List<u8>], message: [u8], length: Size) -> List<u8> {
   var word = List.filled(length, u8(0))
   for index, row in generator {
     for at, bit in row { word[at] ^= bit & message[index] }
   }
 
   word
+}
+
+pub fn sums(generator: [List<u8>], length: Size) -> List<List<u8>> {
+  all_words(generator.size).map(message => sum_of_rows(generator, message, length))
+}
+
+// Draws sparse or dense rows, and keeps those that aren't sums of the ones before.
+pub fn small_generator(seed: Int) -> Matrix {
+  var rng = random.new(seed), generator = Matrix()
+  length = rng.between(1, 10)
+  density = [0.15, 0.3, 0.5, 0.5, 0.8][rng.below(5)]
+  while generator.is_empty() {
+    for row in random_matrix(edit rng, rng.between(1, length), length, density) {
+      if not sums(generator, length).has(row) { generator.push(row) }
+    }
+  }
+
+  generator
 }
