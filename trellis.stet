@@ -20,7 +20,7 @@ import ./internal/words {
 }
 
 // The words that meet every check of a parity-check matrix, and the message that each one carries.
-pub type Code { checks: Checks, encoder: Encoder }
+pub type Code { checks: Checks, encoder: Frozen<Encoder> }
   // The bits are still in the caller's own order, which `plan` compares its choice with.
   claim order_of(@checks.columns) == range_list(0, @checks.columns.size)
 
@@ -55,7 +55,7 @@ pub fn Code.new(rows: [List<u8>]) -> Code fails MatrixError {
 
   validate_matrix(rows)
   reduced = checks.reduce(checks.own_order(rows[0].size), rows.map(row => checks.ones_of(row)))
-  Code { encoder: :at_positions(Systematic.new(reduced)), checks: reduced }
+  Code { encoder: Frozen.of(:at_positions(Systematic.new(reduced))), checks: reduced }
 }
 
 // This holds the first `row` that's zero or a sum of earlier rows, counted from 1.
@@ -65,7 +65,7 @@ pub type DependentRow = generator.DependentRow
 pub fn Code.from_generator(rows: [List<u8>]) -> Code fails MatrixError | DependentRow {
   validate_matrix(rows)
   (by_rows, reduced) = generator.from_rows(rows, rows[0].size)
-  Code { checks: reduced, encoder: :by_rows(by_rows) }
+  Code { checks: reduced, encoder: Frozen.of(:by_rows(by_rows)) }
 }
 
 fn validate_matrix(rows: [List<u8>]) fails MatrixError {
@@ -126,7 +126,7 @@ pub type PositionError = systematic.PositionError
 // Returns a code with the same words, which has bit i of a message at `positions[i]`.
 pub fn Code.with_message_positions(self, positions: [Int]) -> Code fails PositionError {
   // The checks are kept as they are, so that even a tie is decoded as before.
-  Code { checks: @checks, encoder: :at_positions(Systematic.at(@checks, positions)) }
+  Code { checks: @checks, encoder: Frozen.of(:at_positions(Systematic.at(@checks, positions))) }
 }
 
 // Positions count from 0.
@@ -208,6 +208,8 @@ TooManyStates is Shown {
 // A trellis that has been measured and found to be within the limit, but hasn't been built.
 pub type Plan {
   checks: Checks,
+  // This is shared with the code, since one that's made from a generator can be large.
+  encoder: Frozen<Encoder>,
   // Layer i has 2 to the power widths[i] states. There's one more layer than there are bits.
   pub readonly widths: List<Size>,
   pub readonly states: Size,
@@ -255,7 +257,7 @@ pub fn Code.plan(self, options: Options = Options {}) -> Plan fails TooManyState
   states = sizes.states_within(widths, options.max_states)
     else fail TooManyStates { needed: sizes.count_states(widths), max_states: options.max_states }
 
-  Plan { checks: chosen, widths, states }
+  Plan { checks: chosen, encoder: @encoder, widths, states }
 }
 
 // Which of the caller's bits is read between each layer and the next.
@@ -350,8 +352,10 @@ pub fn Trellis.next(self, layer: Size, state: u32, bit: Bit) -> u32? {
 pub data Candidate { word: List<u8>, score: Int }
 
 Candidate is Shown {
-  fn text(self) -> Text { "{@word.map(bit => "{bit}").join("")} (score {@score})" }
+  fn text(self) -> Text { "{bits_text(@word)} (score {@score})" }
 }
+
+fn bits_text(bits: [u8]) -> Text { bits.map(bit => "{bit}").join("") }
 
 // There's no runner-up only if the code has a single codeword. On a tie, the two scores are equal.
 pub data Decoded { best: Candidate, runner_up: Candidate? }
@@ -431,6 +435,30 @@ pub fn Trellis.decode(edit self, confidences: [i32]) -> Decoded fails DecodeErro
       none
     },
   }
+}
+
+pub data MessageCandidate { message: List<u8>, word: List<u8>, score: Int }
+
+MessageCandidate is Shown {
+  fn text(self) -> Text {
+    "{bits_text(@message)} (word {bits_text(@word)}, score {@score})"
+  }
+}
+
+pub data DecodedMessages { best: MessageCandidate, runner_up: MessageCandidate? }
+
+// Decodes as `decode` does, and adds each word's message under the code that was planned.
+pub fn Trellis.decode_messages(edit self, confidences: [i32]) -> DecodedMessages fails DecodeError {
+  Decoded { best, runner_up } = @decode(confidences)
+  DecodedMessages {
+    best: @plan.with_message(best),
+    runner_up: if take runner_up is some(second) { @plan.with_message(second) } else { none },
+  }
+}
+
+fn Plan.with_message(self, take candidate: Candidate) -> MessageCandidate {
+  Candidate { word, score } = take candidate
+  MessageCandidate { message: @encoder.message_of(word), word, score }
 }
 
 // This is as wide as `counting_bytes()`, so any need can be given as the limit.

@@ -24,6 +24,17 @@ test "building allocates what the plan told of" {
   expect 0 <= allocated - plan.decoding_bytes() <= 192 * code.length()
 }
 
+test "planning and building copy nothing as large as a code's generator" {
+  by_checks = sent_twice(4, unchecked: 400)
+  by_rows = Code.from_generator(by_checks.generator())
+  allocated = [by_checks, by_rows].map(code => sim.bytes_allocated(() => {
+    _ = code.plan(own_order).build()
+  }))
+
+  // The generator takes 51 bytes for each bit of the word.
+  expect allocated[1] - allocated[0] <= 8 * by_rows.length()
+}
+
 test "decoding allocates only its two words" {
   code = each_wide_code()
   var graph = code.plan(own_order).build()
