@@ -1,0 +1,31 @@
+// Sends a frame of a million bits with a CRC-8, in memory that grows only with its length. Its
+// generator would take 116 GiB as packed bits.
+
+import random
+import trellis { Code }
+import unix
+import ../examples/codes
+
+const length = 1_000_008
+
+data Mismatch { what: Text }
+
+// Divides by x^8 + x^2 + x + 1 in a shift register, as a transmitter would.
+fn crc_of(message: [u8]) -> List<u8> {
+  var register: u8 = 0
+  for bit in message { register = (register <<% 1) ^ (((register >> 7) ^ bit) * 7) }
+  List.filled_by(8, at => (register >> (7 - at)) & 1)
+}
+
+fn main() {
+  var rng = random.new(1)
+  message = List.filled_by(length - 8, _ => u8(rng.below(2)))
+  positions = List.filled_by(message.size, at => length - 1 - at)
+  code = Code.new(codes.cyclic(length, 0x107)).with_message_positions(positions)
+  word = code.encode(message)
+  if word.reversed() != message + crc_of(message) { fail Mismatch { what: "word" } }
+  if code.read_message(word) != message { fail Mismatch { what: "message" } }
+
+  :ok(_, _, peak_bytes) = Process.resource_usage() else panic("memory can't be measured")
+  if peak_bytes > 256 * length { fail Mismatch { what: "{peak_bytes} bytes" } }
+}
