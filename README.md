@@ -1,5 +1,5 @@
 # trellis
-The best possible decoder for a short code of your own. Give this Stet package the parity-check matrix of any binary linear code. It builds the code's minimal trellis, which is a layered graph with one path for each codeword, and uses that to find the best two words for what you received and to count the codewords by weight.
+The best possible decoder for a short code of your own. Give this Stet package the parity-check matrix or the generator matrix of any binary linear code. It turns your messages into codewords. It also builds the code's minimal trellis, which is a layered graph with one path for each codeword, and uses that to find the best two words and their messages for what you received, and to count the codewords by weight.
 
 Add it to a program with `stet add PATH/TO/THIS/FOLDER local/trellis`, and then:
 
@@ -11,8 +11,14 @@ fn main() {
   plan = code.plan() // This fails if the trellis would be too large.
   Console.print("{plan.states} states in {plan.decoding_bytes()} bytes")
 
+  word = code.encode([1, 0, 0, 0]) // The word for this message is 1000110.
+
+  // A 0 is sent as 5 and a 1 as -5. This noise turns the last 1 into a doubtful 0.
+  noise: List<i32> = [-4, 2, -4, 3, -1, 7, 0]
+  confidences = List.filled_by(word.size, at => 5 - 10 * i32(word[at]) + noise[at])
+
   var graph = plan.build()
-  decoded = graph.decode([-9, 7, 1, 8, -6, 2, 5]) // Positive favors 0, and negative favors 1.
+  decoded = graph.decode_messages(confidences) // Positive favors 0, and negative favors 1.
   Console.print("best {decoded.best}")
   if decoded.runner_up is some(second) { Console.print("then {second}") }
   counts = graph.count_by_weight() // This fails if counting would take over 1 GiB.
@@ -21,8 +27,8 @@ fn main() {
 ```
 ```text
 26 states in 256 bytes
-best 1000110 (score 34)
-then 1010101 (score 26)
+best 1000 (word 1000110, score 34)
+then 1010 (word 1010101, score 26)
 by weight [1, 0, 0, 7, 7, 0, 0, 1]
 ```
 
@@ -31,15 +37,26 @@ examples/demo.stet measures a homemade code and decodes floats from a noisy chan
 ## Calls
 | Call | What it does |
 |-|-|
-| `Code.parse(text)`, `Code.new(rows)` | Reads and reduces a matrix, whose rows needn't be independent. A code has `length()`, `dimension()` and `has(word)`. |
+| `Code.parse(text)`, `Code.new(rows)` | Reads and reduces a parity-check matrix, whose rows needn't be independent. A code has `length()`, `dimension()` and `has(word)`. |
+| `Code.parse_generator(text)`, `Code.from_generator(rows)` | Makes a code that encodes by just those rows. It refuses the same malformed matrices, and then fails with `DependentRow` at the first row that's zero or a sum of earlier ones. |
+| `code.encode(message)` | Returns the word for a message of `dimension()` bits. An `EncodeError` is `wrong_length` or `not_a_bit`. |
+| `code.read_message(word)` | Returns a codeword's message, and never corrects a word. A `ReadError` is `wrong_length`, `not_a_bit` or `not_a_codeword`. |
+| `code.message_positions()` | Says where each bit of a message appears in its word. It's none for a code that's made from a generator. |
+| `code.with_message_positions(positions)` | Returns a code with the same words, which puts a message at those positions, in that order. A `PositionError` is `wrong_count`, or names the first position that's `outside`, `repeated` or `fixed` by those before it. |
+| `code.generator()` | Returns the rows whose sums are the codewords. Row i is the word for message bit i alone. |
+| `code.check_matrix()` | Returns independent checks, or one row of zeros if there are none. |
 | `code.plan(options)` | Tries bit orders, and measures the trellis without building it. A plan has `states`, `widths`, `order()`, `decoding_bytes()` and `counting_bytes()`. |
 | `plan.build()` | Makes the trellis, and allocates its decoding table. |
 | `graph.decode(confidences)` | Returns the best word and the runner-up, with their scores. A code with a single word has no runner-up. |
+| `graph.decode_messages(confidences)` | Does the same, and adds each word's `message` under the code that you planned. |
 | `graph.count_by_weight(max_bytes)` | Returns the number of codewords of each weight from 0 to the length, as `big.Nat`s, or fails if that would take too much memory. |
 | `graph.next(layer, state, bit)` | Follows one edge, for algorithms of your own. The bit is the one at `plan.order()[layer]` in your word. |
 
 - **Codes are binary and linear.** Larger alphabets aren't supported.
 - **Words and confidences are always in the order of your matrix's columns.** A word, such as `decoded.best.word`, is a list of bytes that are 0 or 1.
+- **A message** is such a list too. Its word is the sum, mod 2, of the generator's rows where it has a 1. Encoding and reading need no plan, so they work on a code whose trellis would be refused.
+- **Message positions** are your columns, counted from 0. A code that's made from checks takes each one from the left, unless its bit is fixed by those already taken.
+- **A long code with few checks stays small.** Making a CRC-8 code of 12,008 bits from its checks, choosing its positions, encoding and reading take under 4 MiB together. Only `generator()` grows with the square of the length, at a byte for each entry. A code that's made from a generator keeps your rows and works out all of its checks, so it does grow that way.
 - **A score** adds the confidences of a word's zeros and subtracts those of its ones. If they're proportional to log-likelihood ratios, the best word is the most likely one. Give 0 for an erased bit.
 - **Confidences are integers,** of type `i32`, so scores are exact. Scale and round floats, as the demo does. `decode` refuses a word whose confidences' magnitudes add up to more than 2^31 - 1.
 - **`Options { max_states }`** limits the states of all layers together. It's 2^22 unless you set it, and can be up to 2^32. Over the limit, `plan` fails with `TooManyStates`, which says how many were needed.
