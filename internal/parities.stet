@@ -1,20 +1,77 @@
 // Works out some bits of a word from the others, one check at a time.
 
+part proofs/parities
+
 import bitset { BitSet }
+import ./checks { is_in, meets }
+import ./words { has_one, is_word }
 
 // A check, and the bit of it that's set or cleared to meet it.
 pub data Parity { check: BitSet, bit: Size }
 
-// Changes the parity bits so that the word meets every check. No check may have the bit of a later
-// one, or meeting that would undo it.
+// No check has the bit of a later one, or meeting that would undo it.
+pub spec fn can_fill_in(parities: [Parity], length: Int) -> Bool {
+  every index, parity in parities {
+    parity.bit < length
+      and parity.check.has(parity.bit)
+      and every earlier in 0..index { not parities[earlier].check.has(parity.bit) }
+  }
+}
+
+// The word meets every check, and only its parity bits may differ from those of `start`.
+pub spec fn is_completion(word: [u8], start: [u8], parities: [Parity]) -> Bool {
+  is_word(word, start.size) and meets_parities(word, parities) and every at in 0..word.size {
+    word[at] == start[at] or any parity in parities { parity.bit == at }
+  }
+}
+
+pub spec fn meets_parities(word: [u8], parities: [Parity]) -> Bool {
+  every parity in parities { meets(word, parity.check) }
+}
+
+pub spec fn filled_in(parities: [Parity], word: [u8]) -> [u8] {
+  claim result.size == word.size
+
+  last = parities.last() else return word
+  before = filled_in(parities[..parities.size - 1], word)
+  if meets(before, last.check) { before } else { flipped(before, last.bit) }
+}
+
+spec fn flipped(word: [u8], at: Size) -> [u8] {
+  if at < word.size {
+    word.with_item_at(at, if word[at] == 1 { 0 } else { 1 })
+  } else {
+    word
+  }
+}
+
+// Changes the parity bits so that the word meets every check.
 pub fn fill_in(parities: [Parity], edit word: [u8]) {
+  proved require can_fill_in(parities, word.size) and is_word(word, word.size)
+  claim word == filled_in(parities, old word) and is_completion(word, old word, parities)
+
   var unmet = List.filled(parities.size, false)
   for at, bit in word {
+    invariant every index, parity in parities {
+      unmet[index] == checks.is_odd(parity.check, word, range_list(0, at))
+    }
+
     if bit == 1 { note_flip(parities, edit unmet, at) }
   }
 
-  for index, parity in parities {
-    if unmet[index] {
+  proof filling_in_meets_all(parities, word)
+  for done, parity in parities {
+    invariant word == filled_in(parities[..done], old word) and is_word(word, word.size)
+    invariant every index, each in parities { unmet[index] != meets(word, each.check) }
+
+    if unmet[done] {
+      prove every each in parities {
+        meets(flipped(word, parity.bit), each.check)
+          == (meets(word, each.check) != each.check.has(parity.bit))
+      } by {
+        flips_change_parity(word, parity.bit, each.check)
+      }
+
       word[parity.bit] = 1 - word[parity.bit]
       note_flip(parities, edit unmet, parity.bit)
     }
@@ -22,5 +79,10 @@ pub fn fill_in(parities: [Parity], edit word: [u8]) {
 }
 
 fn note_flip(parities: [Parity], edit unmet: [Bool], bit: Size) {
+  proved require unmet.size == parities.size
+  claim every index, parity in parities {
+    unmet[index] == ((old unmet)[index] != parity.check.has(bit))
+  }
+
   for index, parity in parities { unmet[index] = unmet[index] != parity.check.has(bit) }
 }
