@@ -6,7 +6,7 @@
 
 import bitset { BitSet }
 import ./checks { Checks, ones_of, own_order, reduce, word_of }
-import ./parities { Parity, fill_in }
+import ./parities { Parity, closing_in, fill_in }
 
 pub type Generator { length: Size, rows: List<BitSet>, readers: List<Parity> }
 
@@ -29,16 +29,10 @@ pub fn from_rows(rows: [List<u8>], length: Size) -> (Generator, Checks) fails De
     fail DependentRow { row: rows.size - at }
   }
 
-  readers = joint.columns[length..].map(column => {
-    index = column.closer else panic("the rows are independent")
-    Parity { check: joint.rows[index].bits, bit: column.bit }
-  })
-
-  within_word = joint.rows.filter(check => check.closes_at < length).map(check => check.bits)
-  (
-    Generator { length, rows: rows.map(row => ones_of(row)), readers },
-    reduce(own_order(length), within_word),
-  )
+  readers = closing_in(joint, length, length + rows.size)
+  generator = Generator { length, rows: rows.map(row => ones_of(row)), readers }
+  within_word = closing_in(joint, 0, length).map(parity => parity.check)
+  (generator, reduce(own_order(length), within_word))
 }
 
 // A bit of the word is the sum of the message bits whose rows have a 1 there.

@@ -3,7 +3,7 @@
 part proofs/parities
 
 import bitset { BitSet }
-import ./checks { is_in, meets }
+import ./checks { Checks, is_in, is_odd, meets }
 import ./words { has_one, is_word }
 
 // A check, and the bit of it that's set or cleared to meet it.
@@ -16,6 +16,20 @@ pub spec fn can_fill_in(parities: [Parity], length: Int) -> Bool {
       and parity.check.has(parity.bit)
       and every earlier in 0..index { not parities[earlier].check.has(parity.bit) }
   }
+}
+
+// Lists the checks that close in this range of positions, in order, each with the bit that closes
+// it.
+pub fn closing_in(checks: Checks, start: Size, end: Size) -> List<Parity> {
+  var parities = List<Parity>()
+  for position in start..end {
+    column = checks.columns[position]
+    if column.closer is some(index) {
+      parities.push(Parity { check: checks.rows[index].bits, bit: column.bit })
+    }
+  }
+
+  parities
 }
 
 // The word meets every check, and only its parity bits may differ from those of `start`.
@@ -53,7 +67,7 @@ pub fn fill_in(parities: [Parity], edit word: [u8]) {
   var unmet = List.filled(parities.size, false)
   for at, bit in word {
     invariant every index, parity in parities {
-      unmet[index] == checks.is_odd(parity.check, word, range_list(0, at))
+      unmet[index] == is_odd(parity.check, word, range_list(0, at))
     }
 
     if bit == 1 { note_flip(parities, edit unmet, at) }

@@ -2,24 +2,20 @@
 
 import bitset { BitSet }
 import ./checks { Checks, reduce }
-import ./parities { Parity, fill_in }
+import ./parities { Parity, closing_in, fill_in }
 
 pub type Systematic { pub readonly positions: List<Size>, parities: List<Parity> }
 
 // Takes each bit for the message, in the order of these checks, unless it's fixed by the bits
 // before it. That's so just where a check closes.
 pub fn Systematic.new(checks: Checks) -> Systematic {
-  var positions = List<Size>(), parities = List<Parity>()
+  var positions = List<Size>()
   positions.reserve(checks.dimension())
   for column in checks.columns {
-    if column.closer is some(index) {
-      parities.push(Parity { check: checks.rows[index].bits, bit: column.bit })
-    } else {
-      positions.push(column.bit)
-    }
+    if column.closer is none { positions.push(column.bit) }
   }
 
-  Systematic { positions, parities }
+  Systematic { positions, parities: closing_in(checks, 0, checks.columns.size) }
 }
 
 pub type PositionError =
@@ -45,7 +41,7 @@ pub fn Systematic.at(checks: Checks, positions: [Int]) -> Systematic fails Posit
   length = checks.columns.size
   if positions.size != checks.dimension() { fail :wrong_count(positions.size, checks.dimension()) }
   (order, usable) = order_starting_with(positions, length)
-  reordered = reduce(order, checks.rows.map(check => check.bits))
+  reordered = reduce(order, closing_in(checks, 0, length).map(parity => parity.check))
   for index, position in positions {
     if not 0 <= position < length { fail :outside(position) }
     if index == usable { fail :repeated(position) }
