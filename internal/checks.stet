@@ -103,6 +103,8 @@ pub fn reduce(order: [Int], take rows: List<BitSet>) -> Checks {
     meets_all(word, result.rows) == every row in rows { meets(word, row) }
   }
 
+  claim if each_has_a_new_bit(rows) { result.rows.size == rows.size }
+
   var unmoved = 0
   while unmoved < order.size and order[unmoved] == unmoved { unmoved += 1 }
 
@@ -110,6 +112,10 @@ pub fn reduce(order: [Int], take rows: List<BitSet>) -> Checks {
   var checks = List<Check>()
   for done, row in take rows {
     invariant is_half_reduced(checks, columns, order, order.size)
+    invariant if each_has_a_new_bit(old rows) { checks.size == done }
+    invariant every bit: Size {
+      is_unchecked(bit, checks) or any index in 0..done { (old rows)[index].has(bit) }
+    }
 
     // The checks are for the same code as the rows so far.
     invariant every word: List<u8> {
@@ -128,6 +134,19 @@ pub fn reduce(order: [Int], take rows: List<BitSet>) -> Checks {
   }
 
   Checks { rows: checks, columns }
+}
+
+// Such rows are independent.
+pub spec fn each_has_a_new_bit(rows: [BitSet]) -> Bool {
+  every index, row in rows {
+    any bit: Size {
+      row.has(bit) and every earlier in 0..index { not rows[earlier].has(bit) }
+    }
+  }
+}
+
+spec fn is_unchecked(bit: Size, checks: [Check]) -> Bool {
+  every check in checks { not check.bits.has(bit) }
 }
 
 // Each check opens at a position of its own, and those that open at `done` or later close at one.
@@ -159,9 +178,19 @@ fn add_row(edit checks: List<Check>, edit columns: [Column], unmoved: Size, take
     meets_all(word, checks) == (meets_all(word, old checks) and meets(word, row))
   }
 
+  claim every bit: Size {
+    if is_unchecked(bit, old checks) {
+      if row.has(bit) { checks.size == (old checks).size + 1 } else { is_unchecked(bit, checks) }
+    }
+  }
+
   var bits = row
   for first in min(bits.first_from(0) else unmoved, unmoved)..columns.size {
     invariant columns == old columns and identical(checks, old checks)
+    invariant every bit: Size {
+      if is_unchecked(bit, checks) { bits.has(bit) == (old row).has(bit) }
+    }
+
     invariant every earlier in 0..first { not bits.has(order[earlier]) }
     invariant every word: List<u8> {
       if meets_all(word, checks) { meets(word, bits) == meets(word, old row) }

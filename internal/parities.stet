@@ -3,7 +3,7 @@
 part proofs/parities
 
 import bitset { BitSet }
-import ./checks { Checks, is_in, is_odd, meets }
+import ./checks { Checks, is_in, is_odd, meets, order_of }
 import ./words { has_one, is_word }
 
 // A check, and the bit of it that's set or cleared to meet it.
@@ -21,8 +21,18 @@ pub spec fn can_fill_in(parities: [Parity], length: Int) -> Bool {
 // Lists the checks that close in this range of positions, in order, each with the bit that closes
 // it.
 pub fn closing_in(checks: Checks, start: Size, end: Size) -> List<Parity> {
+  proved require start <= end <= checks.columns.size
+  claim can_fill_in(result, checks.columns.size) and are_closing_in(result, checks, start, end)
+
+  spec order = order_of(checks.columns)
   var parities = List<Parity>()
   for position in start..end {
+    invariant can_fill_in(parities, order.size)
+      and are_closing_in(parities, checks, start, position)
+    invariant every parity in parities {
+      every later in position..order.size { not parity.check.has(order[later]) }
+    }
+
     column = checks.columns[position]
     if column.closer is some(index) {
       parities.push(Parity { check: checks.rows[index].bits, bit: column.bit })
@@ -30,6 +40,26 @@ pub fn closing_in(checks: Checks, start: Size, end: Size) -> List<Parity> {
   }
 
   parities
+}
+
+pub spec fn are_closing_in(parities: [Parity], checks: Checks, start: Int, end: Int) -> Bool {
+  require 0 <= start <= end <= checks.columns.size
+
+  spec columns = checks.columns
+  parities.size == columns[start..end].count(column => column.closer is not none)
+    and (every parity in parities {
+      any at in start..end {
+        columns[at].closer is not none and columns[at].bit == parity.bit
+      }
+    })
+    and (every at in start..end {
+      columns[at].closer is none or any parity in parities { columns[at].bit == parity.bit }
+    })
+    and every word: List<u8> {
+      meets_parities(word, parities) == every check in checks.rows {
+        if start <= check.closes_at < end { meets(word, check.bits) }
+      }
+    }
 }
 
 // The word meets every check, and only its parity bits may differ from those of `start`.

@@ -16,6 +16,12 @@ pub spec fn meets_matrix(word: [u8], matrix: [List<u8>]) -> Bool {
   every row in matrix { meets_row(word, row) }
 }
 
+// Bit i of the message is at `positions[i]` in the word.
+pub spec fn carries(word: [u8], message: [u8], positions: [Int]) -> Bool {
+  message.size == positions.size
+    and every index, at in positions { 0 <= at < word.size and word[at] == message[index] }
+}
+
 pub spec fn confidence_at(confidences: [i32], at: Int) -> Int { confidences.get(at) else 0 }
 
 pub spec fn total_magnitude(confidences: [i32]) -> Int {
