@@ -23,6 +23,9 @@ pub spec fn can_fill_in(parities: [Parity], length: Int) -> Bool {
 pub fn closing_in(checks: Checks, start: Size, end: Size) -> List<Parity> {
   proved require start <= end <= checks.columns.size
   claim can_fill_in(result, checks.columns.size) and are_closing_in(result, checks, start, end)
+  claim every parity in result {
+    every later in end..checks.columns.size { not parity.check.has(checks.columns[later].bit) }
+  }
 
   spec order = order_of(checks.columns)
   var parities = List<Parity>()

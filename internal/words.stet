@@ -16,6 +16,22 @@ pub spec fn meets_matrix(word: [u8], matrix: [List<u8>]) -> Bool {
   every row in matrix { meets_row(word, row) }
 }
 
+// The word is the sum, mod 2, of the rows where the message has a 1.
+pub spec fn is_sum(word: [u8], rows: [List<u8>], message: [u8]) -> Bool {
+  every at in 0..word.size {
+    has_one(word, at) == sum_has_one(rows, message, rows.size, at)
+  }
+}
+
+// One bit of that sum, over the first `count` rows.
+pub spec fn sum_has_one(rows: [List<u8>], message: [u8], count: Int, at: Int) -> Bool {
+  require 0 <= count <= rows.size
+
+  if count == 0 { return false }
+  sum_has_one(rows, message, count - 1, at)
+    != (has_one(message, count - 1) and has_one(rows[count - 1], at))
+}
+
 // Bit i of the message is at `positions[i]` in the word.
 pub spec fn carries(word: [u8], message: [u8], positions: [Int]) -> Bool {
   message.size == positions.size
