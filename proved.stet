@@ -3,10 +3,10 @@
 // terms.
 
 import big { Nat }
-import ./internal/words { all_words, is_word, meets_matrix, score_of, weight_of }
+import ./internal/words { all_words, carries, is_sum, is_word, meets_matrix, score_of, weight_of }
 import ./trellis {
-  ByteLimit, Candidate, Code, DecodeError, Decoded, MatrixError, Options, TooManyBytes,
-  TooManyStates,
+  ByteLimit, Candidate, Code, DecodeError, Decoded, DecodedMessages, DependentRow, EncodeError,
+  MatrixError, Options, PositionError, ReadError, TooManyBytes, TooManyStates,
 }
 
 spec fn is_codeword(word: [u8], matrix: [List<u8>]) -> Bool {
@@ -75,4 +75,77 @@ pub fn count_by_weight(matrix: [List<u8>], options: Options, max_bytes: ByteLimi
   }
 
   graph.count_by_weight(max_bytes)
+}
+
+// A message reads back from its word, so no two messages have the same word.
+pub fn round_trip(code: Code, message: List<u8>) -> List<u8> fails EncodeError | ReadError {
+  claim if is_word(message, code.dimension()) { succeeds and result == message }
+
+  code.read_message(code.encode(message))
+}
+
+// Just the words that meet the matrix can be read, and each is the word of the message that's read.
+pub fn read_and_encode(matrix: [List<u8>], word: List<u8>) -> List<u8>
+    fails MatrixError | EncodeError | ReadError {
+  claim if Code.new(matrix) returns _ { succeeds == is_codeword(word, matrix) }
+  claim if succeeds { result == word }
+
+  code = Code.new(matrix)
+  code.encode(code.read_message(word))
+}
+
+pub fn encode_by_checks(matrix: [List<u8>], message: List<u8>) -> (List<u8>, List<Size>?)
+    fails MatrixError | EncodeError {
+  claim if succeeds {
+    is_codeword(result.0, matrix)
+      and result.1 is some(positions)
+      and carries(result.0, message, positions)
+  }
+
+  code = Code.new(matrix)
+  (code.encode(message), code.message_positions())
+}
+
+pub fn encode_at(code: Code, positions: [Int], message: List<u8>) -> List<u8>
+    fails PositionError | EncodeError {
+  claim if succeeds {
+    code.is_codeword(result) and carries(result, message, positions)
+  }
+
+  code.with_message_positions(positions).encode(message)
+}
+
+pub fn encode_by_rows(rows: [List<u8>], message: List<u8>) -> List<u8>
+    fails MatrixError | DependentRow | EncodeError {
+  claim if succeeds {
+    is_word(result, rows[0].size) and is_sum(result, rows, message)
+  }
+
+  Code.from_generator(rows).encode(message)
+}
+
+// The words that are planned, and so decoded and counted, are just the sums of the rows.
+pub fn plan_by_rows(rows: [List<u8>], options: Options) -> trellis.Plan
+    fails MatrixError | DependentRow | TooManyStates {
+  claim if succeeds {
+    rows.size > 0 and every word: List<u8> {
+      result.is_codeword(word) == any message: List<u8> {
+        is_word(word, rows[0].size) and is_word(message, rows.size) and is_sum(word, rows, message)
+      }
+    }
+  }
+
+  Code.from_generator(rows).plan(options)
+}
+
+// The messages are those of the code that was planned, whatever order the search finds.
+pub fn decode_messages(code: Code, options: Options, confidences: [i32]) -> DecodedMessages
+    fails TooManyStates | DecodeError {
+  claim if succeeds { code.encodes(result.best.message, result.best.word) }
+  claim if succeeds and result.runner_up is some(second) {
+    code.encodes(second.message, second.word)
+  }
+
+  var graph = code.plan(options).build()
+  graph.decode_messages(confidences)
 }

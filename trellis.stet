@@ -16,16 +16,23 @@ import ./internal/systematic { Systematic }
 import ./internal/viterbi { CostTable }
 import ./internal/weights
 import ./internal/words {
-  all_words, has_one, is_word, meets_matrix, meets_row, score_of, weight_of,
+  all_words, carries, has_one, is_sum, is_word, meets_matrix, meets_row, score_of, weight_of,
 }
 
 // The words that meet every check of a parity-check matrix, and the message that each one carries.
 pub type Code { checks: Checks, encoder: Frozen<Encoder> }
   // The bits are still in the caller's own order, which `plan` compares its choice with.
   claim order_of(@checks.columns) == range_list(0, @checks.columns.size)
+  // Every message has a codeword, and every codeword has a message.
+  claim @encoder.is_for(@checks)
+  claim @encoder.dimension() == @checks.columns.size - @checks.rows.size
 
 pub spec fn Code.is_codeword(self, word: [u8]) -> Bool {
   is_word(word, @checks.columns.size) and meets_all(word, @checks.rows)
+}
+
+pub spec fn Code.encodes(self, message: [u8], word: [u8]) -> Bool {
+  @encoder.encodes(message, word)
 }
 
 // Rows and columns count from 1.
@@ -55,7 +62,7 @@ pub fn Code.new(rows: [List<u8>]) -> Code fails MatrixError {
 
   validate_matrix(rows)
   reduced = checks.reduce(checks.own_order(rows[0].size), rows.map(row => checks.ones_of(row)))
-  Code { encoder: Frozen.of(:at_positions(Systematic.new(reduced))), checks: reduced }
+  Code { encoder: Frozen.of(Encoder.from_systematic(Systematic.new(reduced))), checks: reduced }
 }
 
 // This holds the first `row` that's zero or a sum of earlier rows, counted from 1.
@@ -63,6 +70,24 @@ pub type DependentRow = generator.DependentRow
 
 // Takes the rows of a generator matrix. A message's word is the sum of the rows where it has a 1.
 pub fn Code.from_generator(rows: [List<u8>]) -> Code fails MatrixError | DependentRow {
+  claim terminates
+  claim if succeeds {
+    rows.size > 0
+      and result.encoder.length() == rows[0].size
+      and result.encoder.dimension() == rows.size
+  }
+
+  claim if succeeds {
+    every message: List<u8> {
+      every word: List<u8> {
+        result.encodes(message, word)
+          == (is_word(word, rows[0].size)
+            and is_word(message, rows.size)
+            and is_sum(word, rows, message))
+      }
+    }
+  }
+
   validate_matrix(rows)
   (by_rows, reduced) = generator.from_rows(rows, rows[0].size)
   Code { checks: reduced, encoder: Frozen.of(:by_rows(by_rows)) }
@@ -125,8 +150,17 @@ pub type PositionError = systematic.PositionError
 
 // Returns a code with the same words, which has bit i of a message at `positions[i]`.
 pub fn Code.with_message_positions(self, positions: [Int]) -> Code fails PositionError {
+  claim terminates
+  claim if succeeds { identical(result.checks, @checks) }
+  claim if succeeds {
+    result.message_positions() is some(chosen) and chosen == positions
+  }
+
   // The checks are kept as they are, so that even a tie is decoded as before.
-  Code { checks: @checks, encoder: Frozen.of(:at_positions(Systematic.at(@checks, positions))) }
+  Code {
+    checks: @checks,
+    encoder: Frozen.of(Encoder.from_systematic(Systematic.at(@checks, positions))),
+  }
 }
 
 // Positions count from 0.
@@ -144,6 +178,15 @@ EncodeError is Shown {
 
 // Returns the word for a message, which has `dimension()` bits.
 pub fn Code.encode(self, message: [u8]) -> List<u8> fails EncodeError {
+  claim terminates
+  claim succeeds == is_word(message, @dimension())
+  claim if succeeds { @encodes(message, result) and @is_codeword(result) }
+  claim if succeeds {
+    every other: List<u8> {
+      if @encodes(message, other) { other == result }
+    }
+  }
+
   if message.size != @dimension() { fail :wrong_length(message.size, @dimension()) }
   if message.find_where(bit => bit > 1) is some(at) { fail :not_a_bit(at) }
   @encoder.encode(message)
@@ -167,6 +210,15 @@ ReadError is Shown {
 
 // Returns the message of a codeword. It never corrects a word.
 pub fn Code.read_message(self, word: [u8]) -> List<u8> fails ReadError {
+  claim terminates
+  claim succeeds == @is_codeword(word)
+  claim if succeeds { @encodes(result, word) }
+  claim if succeeds {
+    every other: List<u8> {
+      if @encodes(other, word) { other == result }
+    }
+  }
+
   if word.size != @length() { fail :wrong_length(word.size, @length()) }
   if word.find_where(bit => bit > 1) is some(at) { fail :not_a_bit(at) }
   message = @encoder.message_of(word)
@@ -216,6 +268,7 @@ pub type Plan {
 }
   claim @checks.has_widths(@widths) and @states == sizes.states_in(@widths)
   claim @widths.size <= @states <= 1 << 32
+  claim @encoder.is_for(@checks)
 
 pub spec fn Plan.is_codeword(self, word: [u8]) -> Bool {
   is_word(word, @checks.columns.size) and meets_all(word, @checks.rows)
@@ -247,6 +300,8 @@ pub fn Code.plan(self, options: Options = Options {}) -> Plan fails TooManyState
   claim if succeeds {
     every word: List<u8> { result.is_codeword(word) == @is_codeword(word) }
   }
+
+  claim if succeeds { identical(result.encoder, @encoder) }
 
   // The search only proposes an order. It's kept if an exact count shows that it's better.
   found = search.narrowest(@checks, options.order_tries)
@@ -445,10 +500,31 @@ MessageCandidate is Shown {
   }
 }
 
+pub spec fn MessageCandidate.is_for(self, plain: Candidate) -> Bool {
+  @word == plain.word and @score == plain.score
+}
+
 pub data DecodedMessages { best: MessageCandidate, runner_up: MessageCandidate? }
 
 // Decodes as `decode` does, and adds each word's message under the code that was planned.
 pub fn Trellis.decode_messages(edit self, confidences: [i32]) -> DecodedMessages fails DecodeError {
+  claim terminates
+  claim identical(@plan, old @plan)
+  claim succeeds == (Trellis.decode(confidences: confidences) returned _)
+  claim if succeeds {
+    every Trellis.decode(_, _) returned plain {
+      result.best.is_for(plain.best) and match plain.runner_up {
+        some(second) => result.runner_up is some(found) and found.is_for(second)
+        none => result.runner_up is none
+      }
+    }
+  }
+
+  claim if succeeds { @plan.encoder.encodes(result.best.message, result.best.word) }
+  claim if succeeds and result.runner_up is some(second) {
+    @plan.encoder.encodes(second.message, second.word)
+  }
+
   Decoded { best, runner_up } = @decode(confidences)
   DecodedMessages {
     best: @plan.with_message(best),
@@ -457,6 +533,10 @@ pub fn Trellis.decode_messages(edit self, confidences: [i32]) -> DecodedMessages
 }
 
 fn Plan.with_message(self, take candidate: Candidate) -> MessageCandidate {
+  proved require @is_codeword(candidate.word)
+  claim result.is_for(candidate)
+  claim @encoder.encodes(result.message, result.word)
+
   Candidate { word, score } = take candidate
   MessageCandidate { message: @encoder.message_of(word), word, score }
 }
