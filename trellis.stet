@@ -7,7 +7,7 @@ pub module
 import big { Nat }
 import bitset { BitSet }
 import ./internal/checks { Checks, meets, meets_all, order_of }
-import ./internal/encoder { Encoder }
+import ./internal/encoder { Encoder, has_only, single_bits_generate_all }
 import ./internal/generator
 import ./internal/search
 import ./internal/sections { Section, are_chained, bits_read, has_path, is_spliced, merges_in }
@@ -77,16 +77,7 @@ pub fn Code.from_generator(rows: [List<u8>]) -> Code fails MatrixError | Depende
       and result.encoder.dimension() == rows.size
   }
 
-  claim if succeeds {
-    every message: List<u8> {
-      every word: List<u8> {
-        result.encodes(message, word)
-          == (is_word(word, rows[0].size)
-            and is_word(message, rows.size)
-            and is_sum(word, rows, message))
-      }
-    }
-  }
+  claim if succeeds { result.encoder.is_generated_by(rows) }
 
   validate_matrix(rows)
   (by_rows, reduced) = generator.from_rows(rows, rows[0].size)
@@ -228,16 +219,49 @@ pub fn Code.read_message(self, word: [u8]) -> List<u8> fails ReadError {
 
 // Row i is the word for message bit i alone. It takes a byte for each bit of each row.
 pub fn Code.generator(self) -> List<List<u8>> {
-  List.filled_by(
-    @dimension(),
-    index => @encoder.encode(checks.word_of(BitSet.of([index]), @dimension())),
-  )
+  claim terminates
+  claim @encoder.has_rows(result)
+  claim @encoder.is_generated_by(result)
+
+  var rows = List<List<u8>>()
+  for index in 0..@dimension() {
+    invariant rows.size == index and every earlier, row in rows {
+      any message: List<u8> { has_only(message, earlier) and @encodes(message, row) }
+    }
+
+    message = checks.word_of(BitSet.of([index]), @dimension())
+    prove has_only(message, index)
+    rows.push(@encoder.encode(message))
+  }
+
+  proof single_bits_generate_all(@encoder.value, rows)
+  rows
 }
 
 // The rows are independent, except that a code with no checks has one row of zeros.
 pub fn Code.check_matrix(self) -> List<List<u8>> {
+  spec length = @checks.columns.size
+  claim terminates
+  claim result.size > 0 and every row in result { is_word(row, length) }
+  claim every word: List<u8> {
+    @is_codeword(word) == (is_word(word, length) and meets_matrix(word, result))
+  }
+
+  claim result.size == max(length - @encoder.dimension(), 1)
+
   if @checks.rows.is_empty() { return [List.filled(@length(), u8(0))] }
-  @checks.rows.map(check => checks.word_of(check.bits, @length()))
+  rows = @checks.rows.map(check => checks.word_of(check.bits, @length()))
+  prove every index, row in rows {
+    every word: List<u8> {
+      if word.size == length {
+        meets_row(word, row) == meets(word, @checks.rows[index].bits)
+      }
+    }
+  } by {
+    checks.written_rows_are_met_alike(row, @checks.rows[index].bits, word)
+  }
+
+  rows
 }
 
 pub type StateLimit = sizes.StateLimit

@@ -8,7 +8,7 @@
 part proofs/checks
 
 import bitset { BitSet }
-import ./words { has_one }
+import ./words { has_one, is_word, meets_row }
 
 pub type Check {
   pub readonly bits: BitSet,
@@ -359,7 +359,7 @@ inline fn move_closers(edit rows: [Check], edit columns: [Column], left: Size) {
 
 pub fn ones_of(word: [u8]) -> BitSet {
   claim every at: Int { result.has(at) == has_one(word, at) }
-  claim every other: List<u8> { meets(other, result) == words.meets_row(other, word) }
+  claim every other: List<u8> { meets(other, result) == meets_row(other, word) }
 
   var ones = BitSet.new()
   for at, bit in word {
@@ -370,5 +370,7 @@ pub fn ones_of(word: [u8]) -> BitSet {
 }
 
 pub fn word_of(ones: BitSet, length: Size) -> List<u8> {
+  claim is_word(result, length) and every at in 0..length { has_one(result, at) == ones.has(at) }
+
   List.filled_by(length, at => u8(Int(ones.has(at))))
 }

@@ -1,9 +1,11 @@
 // Which message goes with which codeword.
 
+part proofs/encoder
+
 import ./checks { Checks, meets_all }
 import ./generator { Generator }
-import ./systematic { Systematic }
-import ./words { carries, is_word }
+import ./systematic { Systematic, sums_are_encodings }
+import ./words { carries, has_one, is_sum, is_word, lone_terms_are_sums, sum_has_one }
 
 pub type Encoder = at_positions(Systematic) | by_rows(Generator)
 
@@ -39,6 +41,29 @@ pub spec fn Encoder.is_for(self, checks: Checks) -> Bool {
     (is_word(word, @length()) and meets_all(word, checks.rows))
       == any message: List<u8> { @encodes(message, word) }
   }
+}
+
+// Each message's word is the sum of these rows where it has a 1.
+pub spec fn Encoder.is_generated_by(self, rows: [List<u8>]) -> Bool {
+  every message: List<u8> {
+    every word: List<u8> {
+      @encodes(message, word)
+        == (is_word(word, @length())
+          and is_word(message, rows.size)
+          and is_sum(word, rows, message))
+    }
+  }
+}
+
+// Row i is the word for message bit i alone.
+pub spec fn Encoder.has_rows(self, rows: [List<u8>]) -> Bool {
+  rows.size == @dimension() and every index, row in rows {
+    any message: List<u8> { has_only(message, index) and @encodes(message, row) }
+  }
+}
+
+pub spec fn has_only(message: [u8], index: Int) -> Bool {
+  has_one(message, index) and every at in 0..message.size { has_one(message, at) == (at == index) }
 }
 
 pub fn Encoder.from_systematic(take systematic: Systematic) -> Encoder {

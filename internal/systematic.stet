@@ -4,12 +4,13 @@ part proofs/systematic
 
 import bitset { BitSet }
 import ./checks {
-  Checks, Column, each_check_closes_once, meets_all, order_of, orders_list_each_bit_once, reduce,
+  Checks, Column, each_check_closes_once, is_odd, meets, meets_all, order_of,
+  orders_list_each_bit_once, reduce,
 }
 import ./parities {
   Parity, can_fill_in, closing_in, completions_are_equal, fill_in, meets_parities,
 }
-import ./words { carries, is_word }
+import ./words { carries, has_one, is_sum, is_word, lone_terms_are_sums, sum_has_one }
 
 pub type Systematic { pub readonly positions: List<Size>, parities: List<Parity> }
   claim can_fill_in(@parities, @positions.size + @parities.size)

@@ -32,6 +32,16 @@ pub spec fn sum_has_one(rows: [List<u8>], message: [u8], count: Int, at: Int) ->
     != (has_one(message, count - 1) and has_one(rows[count - 1], at))
 }
 
+pub proof fn lone_terms_are_sums(rows: [List<u8>], message: [u8], count: Int, at: Int, index: Int) {
+  require 0 <= count <= rows.size, 0 <= index < rows.size
+  require every other, row in rows {
+    other == index or not (has_one(message, other) and has_one(row, at))
+  }
+
+  claim sum_has_one(rows, message, count, at)
+    == (index < count and has_one(message, index) and has_one(rows[index], at))
+}
+
 // Bit i of the message is at `positions[i]` in the word.
 pub spec fn carries(word: [u8], message: [u8], positions: [Int]) -> Bool {
   message.size == positions.size

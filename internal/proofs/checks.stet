@@ -74,3 +74,9 @@ proof fn distinct_items_count_once(items: [Int], item: Int) {
 
   claim items.count_of(item) == Int(items.has(item))
 }
+
+pub proof fn written_rows_are_met_alike(row: [u8], check: BitSet, word: [u8]) {
+  require every at in 0..word.size { has_one(row, at) == is_in(check, at) }
+
+  claim meets_row(word, row) == meets(word, check)
+}
