@@ -15,9 +15,7 @@ import ./internal/sizes
 import ./internal/systematic { Systematic }
 import ./internal/viterbi { CostTable }
 import ./internal/weights
-import ./internal/words {
-  all_words, carries, has_one, is_sum, is_word, meets_matrix, meets_row, score_of, weight_of,
-}
+import ./internal/words { all_words, is_word, meets_matrix, meets_row, score_of, weight_of }
 
 // The words that meet every check of a parity-check matrix, and the message that each one carries.
 pub type Code { checks: Checks, encoder: Frozen<Encoder> }
@@ -230,7 +228,6 @@ pub fn Code.generator(self) -> List<List<u8>> {
     }
 
     message = checks.word_of(BitSet.of([index]), @dimension())
-    prove has_only(message, index)
     rows.push(@encoder.encode(message))
   }
 
@@ -257,8 +254,6 @@ pub fn Code.check_matrix(self) -> List<List<u8>> {
         meets_row(word, row) == meets(word, @checks.rows[index].bits)
       }
     }
-  } by {
-    checks.written_rows_are_met_alike(row, @checks.rows[index].bits, word)
   }
 
   rows

@@ -111,7 +111,6 @@ pub fn reduce(order: [Int], take rows: List<BitSet>) -> Checks {
   var columns = order.map(bit => Column { bit })
   var checks = List<Check>()
   for done, row in take rows {
-    invariant is_half_reduced(checks, columns, order, order.size)
     invariant if each_has_a_new_bit(old rows) { checks.size == done }
     invariant every bit: Size {
       is_unchecked(bit, checks) or any index in 0..done { (old rows)[index].has(bit) }
@@ -186,12 +185,13 @@ fn add_row(edit checks: List<Check>, edit columns: [Column], unmoved: Size, take
 
   var bits = row
   for first in min(bits.first_from(0) else unmoved, unmoved)..columns.size {
-    invariant columns == old columns and identical(checks, old checks)
     invariant every bit: Size {
       if is_unchecked(bit, checks) { bits.has(bit) == (old row).has(bit) }
     }
 
     invariant every earlier in 0..first { not bits.has(order[earlier]) }
+
+    // With the other checks, the sum so far allows the same words as the row.
     invariant every word: List<u8> {
       if meets_all(word, checks) { meets(word, bits) == meets(word, old row) }
     }

@@ -112,16 +112,6 @@ fn split(joint: Checks, length: Size) -> (Checks, List<Parity>) {
   proof each_check_closes_once(joint, end)
   prove checks.rows.size == within_word.size
   prove within_word.size + readers.size == joint.rows.size
-  prove joint.columns[length..end].count(column => column.closer is none) == 0
-  prove readers.size == end - length
-  prove every word: List<u8> {
-    meets_all(word, checks.rows) == meets_parities(word, within_word)
-  }
-
-  prove every word: List<u8> {
-    meets_all(word, joint.rows)
-      == (meets_parities(word, within_word) and meets_parities(word, readers))
-  }
 
   proof early_checks_ignore_the_message(
     joint.rows,
@@ -140,7 +130,6 @@ fn joint_code(rows: [List<u8>], length: Size) -> Checks {
 
   checks = List.filled_by(length, at => joint_check(rows, length, at))
   spec unreduced = checks
-  prove every at, check in checks { is_joint_check(check, rows, length, at) }
   proof joint_checks_are_independent(checks, rows, length)
   joint = reduce(own_order(length + rows.size), checks)
   proof joint_checks_compare_words(unreduced, joint.rows, rows, length)

@@ -126,9 +126,7 @@ fn order_starting_with(positions: [Int], length: Size) -> (List<Int>, Size) {
   claim result.1 <= min(positions.size, length) and result.0[..result.1] == positions[..result.1]
 
   var order = List<Int>(), listed = BitSet.new()
-  for done, position in positions {
-    invariant order == positions[..done] and lists_once(order, listed, length)
-
+  for position in positions {
     if not (0 <= position < length and listed.add(position)) { break }
     order.push(position)
   }
@@ -136,7 +134,6 @@ fn order_starting_with(positions: [Int], length: Size) -> (List<Int>, Size) {
   usable = order.size
   for bit in 0..length {
     invariant lists_once(order, listed, length) and every earlier in 0..bit { listed.has(earlier) }
-    invariant usable <= order.size and order[..usable] == positions[..usable]
 
     if listed.add(bit) { order.push(bit) }
   }
@@ -153,12 +150,7 @@ pub fn Systematic.encode(self, message: [u8]) -> List<u8> {
   }
 
   var word = List.filled(@positions.size + @parities.size, u8(0))
-  for index, position in @positions {
-    invariant is_word(word, @length())
-      and every earlier in 0..index { word[@positions[earlier]] == message[earlier] }
-
-    word[position] = message[index]
-  }
+  for index, position in @positions { word[position] = message[index] }
 
   spec start = word
   fill_in(@parities, edit word)

@@ -36,8 +36,6 @@ pub proof fn each_check_closes_once(checks: Checks, end: Int) {
         check => check.closes_at < end,
         check => check.closes_at < end - 1,
       )
-    } else {
-      count_same(checks.rows, check => check.closes_at < end, check => check.closes_at < end - 1)
     }
   }
 }
@@ -47,18 +45,12 @@ pub proof fn orders_list_each_bit_once(order: [Int], length: Int) {
 
   claim is_permutation(order, range_list(0, length)) == lists_each_bit_once(order, length)
 
-  if is_permutation(order, range_list(0, length)) {
-    permutation_distinct(order, range_list(0, length), bit => bit)
-    prove every bit in 0..length { order.has(bit) } by { prove range_list(0, length)[bit] == bit }
-  }
-
   if lists_each_bit_once(order, length) {
     prove every bit in order + range_list(0, length) {
       order.count_of(bit) == range_list(0, length).count_of(bit)
     } by {
       prove range_list(0, length)[bit] == bit
       distinct_items_count_once(order, bit)
-      distinct_items_count_once(range_list(0, length), bit)
     }
   }
 }
@@ -73,10 +65,4 @@ proof fn distinct_items_count_once(items: [Int], item: Int) {
   require items.all_distinct(each => each)
 
   claim items.count_of(item) == Int(items.has(item))
-}
-
-pub proof fn written_rows_are_met_alike(row: [u8], check: BitSet, word: [u8]) {
-  require every at in 0..word.size { has_one(row, at) == is_in(check, at) }
-
-  claim meets_row(word, row) == meets(word, check)
 }

@@ -34,14 +34,7 @@ proof fn single_bits_generate(
 
   if is_word(word, encoder.length()) and is_word(message, rows.size) {
     match encoder {
-      :at_positions(systematic) => {
-        prove every index, row in rows {
-          systematic.has(row)
-            and every other, at in systematic.positions { has_one(row, at) == (other == index) }
-        }
-
-        sums_are_encodings(systematic, rows, message, word)
-      }
+      :at_positions(systematic) => sums_are_encodings(systematic, rows, message, word)
       :by_rows(generator) => {
         prove every index, row in rows {
           every at in 0..word.size { has_one(row, at) == has_one(generator.matrix()[index], at) }

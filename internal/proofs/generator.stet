@@ -28,9 +28,6 @@ proof fn message_bits_add_rows(
 
   if count > 0 {
     message_bits_add_rows(check, rows, length, at, word, message, count - 1)
-    range_list_join(end - count, end - count + 1, end)
-    prove has_one(word + message.reversed(), end - count) == has_one(message, count - 1)
-    prove is_in(check, end - count) == has_one(rows[count - 1], at)
   }
 }
 
@@ -55,8 +52,6 @@ proof fn joint_check_compares_a_bit(
     bit => has_one(joint, bit) and is_in(check, bit),
     bit => false,
   )
-  prove is_odd(check, joint, range_list(0, length)) == has_one(word, at)
-  range_list_join(0, length, joint.size)
 }
 
 proof fn joint_checks_are_independent(checks: [BitSet], rows: [List<u8>], length: Size) {
@@ -64,10 +59,6 @@ proof fn joint_checks_are_independent(checks: [BitSet], rows: [List<u8>], length
     every at, check in checks { is_joint_check(check, rows, length, at) }
 
   claim each_has_a_new_bit(checks)
-
-  prove every at, check in checks {
-    check.has(at) and every earlier in 0..at { not checks[earlier].has(at) }
-  }
 }
 
 spec fn are_joint_checks(checks: [Check], rows: [List<u8>], length: Size) -> Bool {
@@ -107,8 +98,6 @@ proof fn joint_checks_compare_words(
     } by {
       joint_check_compares_a_bit(checks[at], rows, length, at, word, message)
     }
-
-    prove is_sum(word, rows, message) == every check in checks { meets(joint, check) }
   }
 }
 
@@ -118,9 +107,6 @@ proof fn later_bits_are_ignored(check: BitSet, word: [u8], rest: [u8]) {
   claim meets(word + rest, check) == meets(word, check)
 
   range_list_join(0, word.size, word.size + rest.size)
-  prove not is_odd(check, word + rest, range_list(word.size, word.size + rest.size))
-  prove is_odd(check, word + rest, range_list(0, word.size))
-    == is_odd(check, word, range_list(0, word.size))
 }
 
 // A word is a message's sum just if it meets the code's checks, and the two meet the readers.
@@ -205,5 +191,4 @@ proof fn codewords_are_sums(
   spec message = joint[length..].reversed()
   prove joint == word + message.reversed()
   prove is_word(message, rows.size)
-  prove is_sum(word, rows, message)
 }

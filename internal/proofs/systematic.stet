@@ -42,11 +42,7 @@ proof fn sums_meet_checks(check: BitSet, rows: [List<u8>], message: [u8], count:
   if count > 0 {
     spec before = partial_sum(rows, message, count - 1, length)
     sums_meet_checks(check, rows, message, count - 1, length)
-    if has_one(message, count - 1) {
-      words_add(check, sum, before, rows[count - 1], length)
-    } else {
-      prove sum == before
-    }
+    if has_one(message, count - 1) { words_add(check, sum, before, rows[count - 1], length) }
   }
 }
 
