@@ -22,6 +22,8 @@ pub fn cyclic(length: Size, generator: u64) -> Matrix {
 
 // The generator matrix whose rows are this pattern, starting at each position where it fits.
 pub fn shifts(length: Size, pattern: [u8]) -> Matrix {
+  require pattern.size <= length
+
   spare = length - pattern.size
   List.filled_by(
     spare + 1,
