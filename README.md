@@ -77,7 +77,7 @@ These are from examples/bench.stet, on one core of an x86-64 processor with AVX2
 
 A trellis of 3.2 billion states took 10 seconds to build and decode once, in the 12 GiB that its plan gave.
 
-Encoding or reading a CRC-8 frame of 12,008 bits takes about 0.2 ms. Converting between the two matrices can take time that grows with the cube of the length: about 6 seconds to make the repetition code of 12,000 bits from its generator, and 7 for `generator()` on 2,000 dense checks of 4,000 bits.
+Encoding or reading a CRC-8 frame of 12,008 bits takes about 0.2 ms. But a code that's made from a generator finds a word's message in time that grows with the size of that generator, which is half a second for the same frame. Converting between the two matrices can take time that grows with the cube of the length: about 6 seconds to make the repetition code of 12,000 bits from its generator, and 7 for `generator()` on 2,000 dense checks of 4,000 bits.
 
 ## What's proved
 These hold for any matrix that you give `Code.new` or `Code.from_generator`, any options and any confidences. proved.stet states the first three, and most of those on messages, as calls that a user would make, against your own matrix and in your own bit order, and internal/words.stet defines a codeword, a sum of rows, a score and a weight.
