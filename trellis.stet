@@ -9,6 +9,7 @@ import bitset { BitSet }
 import ./internal/checks { Checks, meets, meets_all, order_of }
 import ./internal/encoder { Encoder, has_only, single_bits_generate_all }
 import ./internal/generator
+import ./internal/orders
 import ./internal/search
 import ./internal/sections { Section, are_chained, bits_read, has_path, is_spliced, merges_in }
 import ./internal/sizes
@@ -264,7 +265,7 @@ pub type StateLimit = sizes.StateLimit
 pub data Options {
   // The most states that the trellis may have, in all of its layers together.
   max_states: StateLimit = 1 << 22,
-  // How many changes of bit order to try. With 0, the trellis keeps the matrix's own order.
+  // How many changes of bit order to try. With 0, the trellis keeps the order that it starts in.
   order_tries: Size = 20_000,
 }
 
@@ -322,10 +323,24 @@ pub fn Code.plan(self, options: Options = Options {}) -> Plan fails TooManyState
 
   claim if succeeds { identical(result.encoder, @encoder) }
 
+  @plan_starting_at(@checks, options)
+}
+
+// This is wrong_count(given, needed), or else outside or repeated, with the first bad column.
+pub type OrderError = orders.OrderError
+
+// Plans as `plan` does, but starts from this order, which has the form of a plan's `order()`.
+pub fn Code.plan_from(self, order: [Int], options: Options = Options {}) -> Plan
+    fails OrderError | TooManyStates {
+  orders.validate(order, @length())
+  @plan_starting_at(@checks.in_order(order), options)
+}
+
+fn Code.plan_starting_at(self, start: Checks, options: Options) -> Plan fails TooManyStates {
   // The search only proposes an order. It's kept if an exact count shows that it's better.
-  found = search.narrowest(@checks, options.order_tries)
-  is_better = sizes.count_states(found.widths()).compare(sizes.count_states(@checks.widths())) < 0
-  chosen = if is_better { found } else { @checks }
+  found = search.narrowest(start, options.order_tries)
+  is_better = sizes.count_states(found.widths()).compare(sizes.count_states(start.widths())) < 0
+  chosen = if is_better { found } else { start }
 
   widths = chosen.widths()
   states = sizes.states_within(widths, options.max_states)

@@ -56,3 +56,19 @@ pub fn sent_twice(half: Size, unchecked: Size = 0) -> Matrix {
   rows = List.filled_by(half, row => List.filled_by(2 * half, at => u8(Int(at % half == row))))
   rows.map(row => List.filled(unchecked, u8(0)) + row)
 }
+
+// Sends the first bit of each of `count` blocks, then the second of each, and so on.
+pub fn interleaved(block: Matrix, count: Size) -> Matrix {
+  var rows = Matrix()
+  for index in 0..count {
+    for row in block {
+      rows.push(List.filled_by(row.size * count, at => if at % count == index {
+        row[at / count]
+      } else {
+        0
+      }))
+    }
+  }
+
+  rows
+}

@@ -251,6 +251,14 @@ fn add_check(edit checks: [Check], from: Size, to: Size) {
   proof sums_are_met_alike(checks[to].bits, (old checks)[to].bits, (old checks)[from].bits)
 }
 
+// The same code, in minimal-span form for another order of its bits.
+pub fn Checks.in_order(self, order: [Int]) -> Checks {
+  proved require is_permutation(order, range_list(0, @columns.size))
+  claim order_of(result.columns) == order and are_same_code(result.rows, @rows)
+
+  reduce(order, @rows.map(check => check.bits))
+}
+
 pub fn Checks.dimension(self) -> Size {
   claim never panics
 

@@ -1,0 +1,116 @@
+import random
+import trellis { Code, Options, OrderError, TooManyStates }
+import ../examples/codes
+import ./helpers { bits, demo_code, hamming, nat, rows, sent_twice }
+import ./model
+
+const no_tries = Options { order_tries: 0 }
+
+fn refusal(code: Code, order: [Int], max_states: Size) -> TooManyStates? {
+  _ = code.plan_from(order, Options { ..no_tries, max_states }) catch TooManyStates(e) { return e }
+  none
+}
+
+test "with no tries, the plan has the order that's given, and the limit applies to that" {
+  order: List<Int> = [1, 3, 10, 13, 7, 9, 6, 11, 15, 12, 8, 4, 14, 2, 5, 0]
+  plan = demo_code().plan_from(order, Options { ..no_tries, max_states: 118 })
+  expect plan.order() == order and plan.states == 118
+  expect plan.widths == [0, 1, 2, 2, 3, 3, 3, 4, 4, 4, 3, 3, 3, 2, 2, 1, 0]
+  expect plan.decoding_bytes() == 640 and plan.counting_bytes() == 2560
+  expect refusal(demo_code(), order, 117) == TooManyStates { needed: nat(118), max_states: 117 }
+}
+
+test "a code that's made from a generator decodes to its messages in a given order" {
+  code = Code.from_generator(codes.shifts(23, bits("101011100011")))
+  order = [9, 16, 21, 7, 8, 19, 0, 5, 22, 4, 14, 15, 20, 1, 17, 10, 18, 13, 2, 6, 3, 12, 11]
+  var graph = code.plan_from(order, no_tries).build()
+  expect graph.plan.states == 2174
+
+  decoded = graph.decode_messages([
+    1, 10, 10, -10, 10, -2, -10, -10, 10, 10, -10, 3, 10, 10, 10, 10, -10, -4, 10, -10, 10, 10, 10,
+  ])
+
+  second = decoded.runner_up else panic("the code has many words")
+  expect "{decoded.best}" == "101100111000 (word 10010011001100001001000, score 180)"
+  expect "{second}" == "000100100100 (word 00010111001010011101100, score 140)"
+}
+
+test "interleaved blocks can be taken one after another, and the search doesn't spoil that" {
+  set_time_limit(120s)
+  code = Code.new(codes.interleaved(rows("11111111 01010101 00110011 00001111"), 64))
+  order = List.filled_by(512, at => 64 * (at % 8) + at / 8)
+  plan = code.plan_from(order, no_tries)
+  expect plan.states == 2113
+  expect plan.build().count_by_weight()[4] == nat(896)
+  expect code.plan_from(order).states <= 2113
+}
+
+test "a code that's refused in the order of its columns is accepted in a given one" {
+  code = sent_twice(300)
+  expect code.plan(no_tries) fails TooManyStates { .. }
+  expect code.plan_from(List.filled_by(600, at => 300 * (at % 2) + at / 2), no_tries).states == 901
+}
+
+test "a given order is the start even if the order of the columns is better" {
+  code = Code.parse("1100\n0011")
+  expect code.plan(no_tries).states == 7
+  expect code.plan_from([0, 2, 1, 3], no_tries).states == 10
+  expect code.plan_from([0, 2, 1, 3]).states == 7
+  expect refusal(code, [0, 2, 1, 3], 7) == TooManyStates { needed: nat(10), max_states: 7 }
+}
+
+test "a plan leaves the given order only for one with fewer states" (seed: Int) {
+  matrix = model.small_matrix(seed)
+  var rng = random.stream(seed, 1)
+  order = model.random_order(edit rng, matrix[0].size)
+  order_tries = each(0, 3, 100)
+  plan = Code.new(matrix).plan_from(order, Options { order_tries })
+  expect plan.widths.map(width => 1 << width) == model.fewest_states_by_layer(matrix, plan.order())
+  expect plan.order() == order
+    or order_tries > 0 and plan.states < model.fewest_states_by_layer(matrix, order).sum()
+}
+
+test "the tries are spent as they would be if the columns were in the given order" (seed: Int) {
+  var rng = random.new(seed)
+  matrix = model.random_matrix(edit rng, 8, 20, 0.3)
+  order = model.random_order(edit rng, 20)
+  options = Options { order_tries: each(5, 100) }
+  rearranged = Code.new(matrix.map(row => model.bits_at(row, order))).plan(options)
+  expect Code.new(matrix).plan_from(order, options).order()
+    == rearranged.order().map(at => order[at])
+}
+
+test "words and counts are in the order of the columns, whatever order is given" (seed: Int) {
+  matrix = model.small_matrix(seed)
+  var rng = random.stream(seed, 1)
+  order = model.random_order(edit rng, matrix[0].size)
+  var graph = Code.new(matrix).plan_from(order, Options { order_tries: each(0, 100) }).build()
+  expect graph.count_by_weight() == model.counts_by_weight(matrix).map(count => nat(count))
+
+  confidences = List.filled_by(order.size, _ => i32(rng.between(-9, 9)))
+  decoded = graph.decode(confidences)
+  found = [decoded.best, decoded.runner_up].filter_map(candidate => candidate)
+  expect found.all(candidate => model.is_codeword(matrix, candidate.word))
+  expect found.map(candidate => model.score(candidate.word, confidences))
+    == model.two_best_scores(matrix, confidences)
+}
+
+test "an order is refused for its size or its first bad column, before its states are" {
+  options = each(Options {}, Options { max_states: 1 })
+  expect hamming().plan_from([0, 1, 2], options) fails :wrong_count(3, 7)
+  expect hamming().plan_from([], options) fails :wrong_count(0, 7)
+  expect hamming().plan_from([9, 0, 1, 2, 3, 4, 5, 6], options) fails :wrong_count(8, 7)
+  expect hamming().plan_from([0, 1, 2, 3, 4, 5, 7], options) fails :outside(7)
+  expect hamming().plan_from([0, -1, 2, 2, 4, 5, 6], options) fails :outside(-1)
+  expect hamming().plan_from([3, 1, 3, 9, 4, 5, 6], options) fails :repeated(3)
+  expect hamming().plan_from([0, 1, 1, 0, 4, 5, 6], options) fails :repeated(1)
+
+  far = each(Int.min_value(), Int.max_value())
+  expect hamming().plan_from([0, 1, 2, far, 4, 5, 6], options) fails :outside(far)
+}
+
+test "a refusal says what was wrong with the order" {
+  expect "{OrderError.wrong_count(3, 7)}" == "the order lists 3 columns, but needs 7"
+  expect "{OrderError.outside(-1)}" == "column -1 in the order is outside the word"
+  expect "{OrderError.repeated(3)}" == "column 3 in the order is repeated"
+}
