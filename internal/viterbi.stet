@@ -246,7 +246,8 @@ inline fn load(layer: [i32], first: u32) -> [i32; lanes] {
 }
 
 // Writes the bits of the cheapest path to a state of this layer. Returns the cheapest detour from
-// it, if any other path leads there.
+// it, if any other path leads there. Ties are broken by bits and positions, and never by a state's
+// number, which can differ between two plans that have the same order.
 fn CostTable.trace_back(
   self,
   sections: [Section],

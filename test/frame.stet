@@ -1,8 +1,8 @@
-// Sends a frame of a million bits with a CRC-8, in memory that grows only with its length. Its
-// generator would take 116 GiB as packed bits.
+// Sends a frame of a million bits with a CRC-8, and plans it from a given order, in memory that
+// grows only with its length. Its generator would take 116 GiB as packed bits.
 
 import random
-import trellis { Code }
+import trellis { Code, Options }
 import unix
 import ../examples/codes
 
@@ -25,6 +25,10 @@ fn main() {
   word = code.encode(message)
   if word.reversed() != message + crc_of(message) { fail Mismatch { what: "word" } }
   if code.read_message(word) != message { fail Mismatch { what: "message" } }
+
+  backward = List.filled_by(length, at => length - 1 - at)
+  plan = code.plan_from(backward, Options { max_states: 1 << 32, order_tries: 0 })
+  if plan.order() != backward { fail Mismatch { what: "order" } }
 
   :ok(_, _, peak_bytes) = Process.resource_usage() else panic("memory can't be measured")
   if peak_bytes > 256 * length { fail Mismatch { what: "{peak_bytes} bytes" } }

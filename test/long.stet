@@ -17,7 +17,16 @@ fn main() {
   // The search stops when its tries are used up, even if more would make the code fit.
   code = Code.new(codes.sent_twice(1100))
   if is_accepted(code) { fail Mismatch { what: "the default tries" } }
-  if code.plan(Options { order_tries: 100_000 }).states > 7630 {
-    fail Mismatch { what: "five times the tries" }
+  plan = code.plan(Options { order_tries: 100_000 })
+  if plan.states > 7630 { fail Mismatch { what: "five times the tries" } }
+
+  // The order that took so long to find gives that plan again with no search.
+  again = code.plan_from(plan.order(), Options { order_tries: 0 })
+  if again.order() != plan.order() or again.widths != plan.widths {
+    fail Mismatch { what: "the saved order" }
   }
+
+  erased = List.filled(code.length(), i32(0))
+  var before = plan.build(), after = again.build()
+  if after.decode(erased) != before.decode(erased) { fail Mismatch { what: "a tie" } }
 }
