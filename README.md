@@ -34,6 +34,38 @@ by weight [1, 0, 0, 7, 7, 0, 0, 1]
 
 examples/demo.stet measures a homemade code and decodes floats from a noisy channel. Build and run it with `stet build examples/demo.stet -o tmp/demo && tmp/demo`.
 
+## Saving an order
+A longer search can find a narrower trellis, and you only have to run it once. Save the plan's order:
+
+```stet
+import io
+import json
+import local/trellis { Code, Options }
+
+fn main() {
+  code = Code.parse(io.read_text("checks.txt"))
+  plan = code.plan(Options { order_tries: 1_000_000 })
+  io.save("order.json", json.encode(plan.order()))
+}
+```
+
+Each time your receiver starts, hand that order back with no tries:
+
+```stet
+import io
+import json
+import local/trellis { Code, Options }
+
+fn main() {
+  code = Code.parse(io.read_text("checks.txt"))
+  order = json.decode<List<Int>>(io.read("order.json"))
+  plan = code.plan_from(order, Options { order_tries: 0 }) // This fails if the order is bad.
+  Console.print("{plan.states} states in {plan.decoding_bytes()} bytes")
+}
+```
+
+That plan has the same order, widths, states and memory figures as the first, and decodes to the same words, even in ties. Only the numbers that `next` gives a layer's states may differ. If you raised `max_states` for the search, raise it here too.
+
 ## Calls
 | Call | What it does |
 |-|-|
@@ -46,6 +78,7 @@ examples/demo.stet measures a homemade code and decodes floats from a noisy chan
 | `code.generator()` | Returns the rows whose sums are the codewords. Row i is the word for message bit i alone. |
 | `code.check_matrix()` | Returns independent checks, or one row of zeros if there are none. |
 | `code.plan(options)` | Tries bit orders, and measures the trellis without building it. A plan has `states`, `widths`, `order()`, `decoding_bytes()` and `counting_bytes()`. |
+| `code.plan_from(order, options)` | Does the same, starting from your order. An `OrderError` is `wrong_count`, or names the first column that's `outside` or `repeated`, and comes before `TooManyStates`. |
 | `plan.build()` | Makes the trellis, and allocates its decoding table. |
 | `graph.decode(confidences)` | Returns the best word and the runner-up, with their scores. A code with a single word has no runner-up. |
 | `graph.decode_messages(confidences)` | Does the same, and adds each word's `message` under the code that you planned. |
@@ -56,11 +89,12 @@ examples/demo.stet measures a homemade code and decodes floats from a noisy chan
 - **Words and confidences are always in the order of your matrix's columns.** A word, such as `decoded.best.word`, is a list of bytes that are 0 or 1.
 - **A message** is such a list too. Its word is the sum, mod 2, of the generator's rows where it has a 1. Encoding and reading need no plan, so they work on a code whose trellis would be refused.
 - **Message positions** are your columns, counted from 0. A code that's made from checks takes each one from the left, unless its bit is fixed by those already taken.
+- **An order** lists each of your columns once, counted from 0, as the trellis reads them. `plan` starts from the order of your columns, and `plan_from` from the one that you give, even if that has more states. Each leaves its starting order only for one with fewer states.
 - **A long code with few checks stays small.** Making a CRC-8 code of 12,008 bits from its checks, choosing its positions, encoding and reading take under 4 MiB together. Only `generator()` grows with the square of the length, at a byte for each entry. A code that's made from a generator keeps your rows and works out all of its checks, so it does grow that way.
 - **A score** adds the confidences of a word's zeros and subtracts those of its ones. If they're proportional to log-likelihood ratios, the best word is the most likely one. Give 0 for an erased bit.
 - **Confidences are integers,** of type `i32`, so scores are exact. Scale and round floats, as the demo does. `decode` refuses a word whose confidences' magnitudes add up to more than 2^31 - 1.
-- **`Options { max_states }`** limits the states of all layers together. It's 2^22 unless you set it, and can be up to 2^32. Over the limit, `plan` fails with `TooManyStates`, which says how many were needed.
-- **`Options { order_tries }`** is how long to look for a narrower order. It's 20,000 unless you set it, and 0 keeps your order. A code needs the states of the best order that's found in those tries, and `plan` doesn't search longer before refusing. The trellis is minimal for that order, but a better one may exist, so a code that's refused may fit with more tries.
+- **`Options { max_states }`** limits the states of all layers together. It's 2^22 unless you set it, and can be up to 2^32. Over the limit, `plan` or `plan_from` fails with `TooManyStates`, which says how many were needed.
+- **`Options { order_tries }`** is how long to look for a narrower order. It's 20,000 unless you set it, and 0 keeps the starting order. A code needs the states of the best order that's found in those tries, and `plan` doesn't search longer before refusing. The trellis is minimal for that order, but a better one may exist, so a code that's refused may fit with more tries.
 - **`max_bytes`** limits the memory of counting. It's 2^30 unless you give one, and can be any size from 0 up. If the plan's `counting_bytes()` is over it, `count_by_weight` fails before it allocates anything, with a `TooManyBytes` that holds `needed` and `max_bytes`. The trellis still decodes, and counts if you call again with a high enough limit. Planning, building and decoding take no notice of it.
 - **Memory.** Decoding takes 4 bytes for each state, and at least 32 for each layer. Counting can take far more: within the default `max_states`, over 3 GiB for a code of 128 bits, and a terabyte for one of 2,000. Running out of memory stops your program, so keep `max_bytes` to what you can spare. Both figures are what's allocated for the states, and leave out what grows only with the matrix, such as the results.
 
@@ -76,6 +110,8 @@ These are from examples/bench.stet, on one core of an x86-64 processor with AVX2
 | BCH (127, 113) | 789,214 | 18 ms | 74 µs | 145 ms |
 
 A trellis of 3.2 billion states took 10 seconds to build and decode once, in the 12 GiB that its plan gave.
+
+A million tries on BCH (63, 39) take over a second, and planning from the order that they found takes 0.05 ms. `plan_from` reduces the checks again, which can take time that grows with the cube of the length: about 4 seconds for the repetition code of 12,000 bits in a random order.
 
 Encoding or reading a CRC-8 frame of 12,008 bits takes about 0.2 ms. But a code that's made from a generator finds a word's message in time that grows with the size of that generator, which is half a second for the same frame. Converting between the two matrices can take time that grows with the cube of the length: about 6 seconds to make the repetition code of 12,000 bits from its generator, and 7 for `generator()` on 2,000 dense checks of 4,000 bits.
 
