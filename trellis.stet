@@ -6,7 +6,7 @@ pub module
 
 import big { Nat }
 import bitset { BitSet }
-import ./internal/checks { Checks, meets, meets_all, order_of }
+import ./internal/checks { Checks, are_same_code, meets, meets_all, order_of }
 import ./internal/encoder { Encoder, has_only, single_bits_generate_all }
 import ./internal/generator
 import ./internal/orders
@@ -332,11 +332,46 @@ pub type OrderError = orders.OrderError
 // Plans as `plan` does, but starts from this order, which has the form of a plan's `order()`.
 pub fn Code.plan_from(self, order: [Int], options: Options = Options {}) -> Plan
     fails OrderError | TooManyStates {
+  spec is_order = is_permutation(order, range_list(0, @checks.columns.size))
+  claim terminates
+  claim (fails OrderError(_)) == not is_order
+  claim if fails OrderError(error) { error.is_for(order, @checks.columns.size) }
+
+  // The code is judged as in `plan`, with this order in place of that of the columns.
+  claim if is_order {
+    start = @checks.in_order(order)
+    in_given_order = sizes.states_in(start.widths())
+    needed =
+      min(in_given_order, sizes.states_in(search.narrowest(start, options.order_tries).widths()))
+    succeeds == (needed <= options.max_states)
+      and (if succeeds { result.states == needed })
+      and if fails TooManyStates(refusal) {
+        refusal.needed.value() == needed and refusal.max_states == options.max_states
+      }
+  }
+
+  // The plan leaves this order only for one with fewer states.
+  claim if succeeds and is_order {
+    in_given_order = sizes.states_in(@checks.in_order(order).widths())
+    result.states <= in_given_order
+      and (order_of(result.checks.columns) == order or result.states < in_given_order)
+  }
+
+  claim if succeeds and options.order_tries == 0 { order_of(result.checks.columns) == order }
+  claim if succeeds {
+    every word: List<u8> { result.is_codeword(word) == @is_codeword(word) }
+  }
+
+  claim if succeeds { identical(result.encoder, @encoder) }
+
   orders.validate(order, @length())
   @plan_starting_at(@checks.in_order(order), options)
 }
 
 fn Code.plan_starting_at(self, start: Checks, options: Options) -> Plan fails TooManyStates {
+  proved require start.columns.size == @checks.columns.size
+    and are_same_code(start.rows, @checks.rows)
+
   // The search only proposes an order. It's kept if an exact count shows that it's better.
   found = search.narrowest(start, options.order_tries)
   is_better = sizes.count_states(found.widths()).compare(sizes.count_states(start.widths())) < 0

@@ -1,6 +1,7 @@
 // Checks a bit order that comes from the caller.
 
 import bitset { BitSet }
+import ./checks { orders_list_each_bit_once }
 
 // Columns count from 0.
 pub type OrderError =
@@ -19,13 +20,43 @@ OrderError is Shown {
   }
 }
 
+// The column that's listed here is in the word, and wasn't listed earlier.
+spec fn is_new(order: [Int], at: Int, length: Int) -> Bool {
+  0 <= at < order.size and 0 <= order[at] < length and not order[..at].has(order[at])
+}
+
+// The error gives both sizes, or else the first bad column and what's wrong with it.
+pub spec fn OrderError.is_for(self, order: [Int], length: Int) -> Bool {
+  match self {
+    :wrong_count(given, needed) => given == order.size and needed == length and given != needed
+    :outside(column) => is_first_bad(column, order, length) and not 0 <= column < length
+    :repeated(column) => is_first_bad(column, order, length) and 0 <= column < length
+  }
+}
+
+spec fn is_first_bad(column: Int, order: [Int], length: Int) -> Bool {
+  order.size == length and any at in 0..length {
+    order[at] == column
+      and not is_new(order, at, length)
+      and every earlier in 0..at { is_new(order, earlier, length) }
+  }
+}
+
 pub fn validate(order: [Int], length: Size) fails OrderError {
   claim succeeds == is_permutation(order, range_list(0, length))
+  claim if fails error { error.is_for(order, length) }
 
+  proof orders_list_each_bit_once(order, length)
+  proof permutation_size(order, range_list(0, length))
   if order.size != length { fail :wrong_count(order.size, length) }
   var listed = BitSet.new()
-  for column in order {
+  for at, column in order {
+    invariant every bit: Int { listed.has(bit) == order[..at].has(bit) }
+    invariant every earlier in 0..at { is_new(order, earlier, length) }
+
     if not 0 <= column < length { fail :outside(column) }
     if not listed.add(column) { fail :repeated(column) }
   }
+
+  proof pigeonhole_in_range(order, column => column, 0, length)
 }

@@ -20,6 +20,7 @@ type Walk { checks: Checks, widths: List<Size> }
 pub fn narrowest(start: Checks, tries: Size) -> Checks {
   claim result.columns.size == start.columns.size and are_same_code(result.rows, start.rows)
   claim Walk.slide.calls.size == tries
+  claim if tries == 0 { identical(result, start) }
 
   // The start and each try are measured, and none measures less than the order that's returned.
   claim Walk.states.calls.size == tries + 1
