@@ -6,7 +6,8 @@ import big { Nat }
 import ./internal/words { all_words, carries, is_sum, is_word, meets_matrix, score_of, weight_of }
 import ./trellis {
   ByteLimit, Candidate, Code, DecodeError, Decoded, DecodedMessages, DependentRow, EncodeError,
-  MatrixError, Options, PositionError, ReadError, TooManyBytes, TooManyStates,
+  MatrixError, Options, OrderError, Plan, PositionError, ReadError, StateLimit, TooManyBytes,
+  TooManyStates,
 }
 
 spec fn is_codeword(word: [u8], matrix: [List<u8>]) -> Bool {
@@ -125,7 +126,7 @@ pub fn encode_by_rows(rows: [List<u8>], message: List<u8>) -> List<u8>
 }
 
 // The words that are planned, and so decoded and counted, are just the sums of the rows.
-pub fn plan_by_rows(rows: [List<u8>], options: Options) -> trellis.Plan
+pub fn plan_by_rows(rows: [List<u8>], options: Options) -> Plan
     fails MatrixError | DependentRow | TooManyStates {
   claim if succeeds {
     rows.size > 0 and every word: List<u8> {
@@ -148,4 +149,23 @@ pub fn decode_messages(code: Code, options: Options, confidences: [i32]) -> Deco
 
   var graph = code.plan(options).build()
   graph.decode_messages(confidences)
+}
+
+// Any plan of a code comes back from its own order with no tries, if it's within the limit.
+pub fn plan_again(code: Code, saved: Plan, max_states: StateLimit) -> Plan
+    fails OrderError | TooManyStates {
+  proved require saved.is_of(code)
+  claim succeeds == (saved.states <= max_states)
+  claim if succeeds {
+    result.order() == saved.order()
+      and result.widths == saved.widths
+      and result.states == saved.states
+  }
+
+  claim if succeeds {
+    result.decoding_bytes() == saved.decoding_bytes()
+      and result.counting_bytes() == saved.counting_bytes()
+  }
+
+  code.plan_from(saved.order(), Options { max_states, order_tries: 0 })
 }

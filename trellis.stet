@@ -294,6 +294,12 @@ pub spec fn Plan.is_codeword(self, word: [u8]) -> Bool {
   is_word(word, @checks.columns.size) and meets_all(word, @checks.rows)
 }
 
+// The plan has just this code's words.
+pub spec fn Plan.is_of(self, code: Code) -> Bool {
+  @checks.columns.size == code.checks.columns.size
+    and every word: List<u8> { @is_codeword(word) == code.is_codeword(word) }
+}
+
 // Chooses a bit order, and measures its trellis. The memory that this takes depends only on the
 // size of the matrix.
 pub fn Code.plan(self, options: Options = Options {}) -> Plan fails TooManyStates {
@@ -317,10 +323,7 @@ pub fn Code.plan(self, options: Options = Options {}) -> Plan fails TooManyState
       and options.max_states < refusal.needed.value() <= in_own_order
   }
 
-  claim if succeeds {
-    every word: List<u8> { result.is_codeword(word) == @is_codeword(word) }
-  }
-
+  claim if succeeds { result.is_of(self) }
   claim if succeeds { identical(result.encoder, @encoder) }
 
   @plan_starting_at(@checks, options)
@@ -358,14 +361,34 @@ pub fn Code.plan_from(self, order: [Int], options: Options = Options {}) -> Plan
   }
 
   claim if succeeds and options.order_tries == 0 { order_of(result.checks.columns) == order }
-  claim if succeeds {
-    every word: List<u8> { result.is_codeword(word) == @is_codeword(word) }
-  }
-
+  claim if succeeds { result.is_of(self) }
   claim if succeeds { identical(result.encoder, @encoder) }
 
+  // With no tries, any plan of this code comes back from its order.
+  claim if options.order_tries == 0 {
+    every saved: Plan {
+      if saved.is_of(self) and order_of(saved.checks.columns) == order {
+        succeeds == (saved.states <= options.max_states)
+          and if succeeds {
+            result.widths == saved.widths and result.checks.rows.size == saved.checks.rows.size
+          }
+      }
+    }
+  }
+
   orders.validate(order, @length())
-  @plan_starting_at(@checks.in_order(order), options)
+  start = @checks.in_order(order)
+  prove every saved: Plan {
+    if saved.is_of(self) and order_of(saved.checks.columns) == order {
+      start.rows.size == saved.checks.rows.size and every widths: List<Size> {
+        if start.has_widths(widths) { widths == saved.widths }
+      }
+    }
+  } by {
+    orders.the_order_decides_the_widths(start, saved.checks, saved.widths)
+  }
+
+  @plan_starting_at(start, options)
 }
 
 fn Code.plan_starting_at(self, start: Checks, options: Options) -> Plan fails TooManyStates {

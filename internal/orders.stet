@@ -1,7 +1,14 @@
 // Checks a bit order that comes from the caller.
 
+part proofs/orders
+
 import bitset { BitSet }
-import ./checks { orders_list_each_bit_once }
+import ./checks {
+  Check, Checks, Column, each_check_closes_once, is_in, is_last, lists_each_bit_once, meets,
+  meets_all, order_of, orders_list_each_bit_once,
+}
+import ./parities { flipped, flips_change_parity }
+import ./words { has_one, is_word }
 
 // Columns count from 0.
 pub type OrderError =

@@ -84,7 +84,7 @@ pub spec fn filled_in(parities: [Parity], word: [u8]) -> [u8] {
   if meets(before, last.check) { before } else { flipped(before, last.bit) }
 }
 
-spec fn flipped(word: [u8], at: Size) -> [u8] {
+pub spec fn flipped(word: [u8], at: Size) -> [u8] {
   if at < word.size {
     word.with_item_at(at, if word[at] == 1 { 0 } else { 1 })
   } else {

@@ -2,7 +2,7 @@
 
 part of parities
 
-proof fn flips_change_parity(word: [u8], at: Size, check: BitSet) {
+pub proof fn flips_change_parity(word: [u8], at: Size, check: BitSet) {
   require at < word.size
 
   claim meets(flipped(word, at), check) == (meets(word, check) != check.has(at))
