@@ -54,7 +54,6 @@ pub fn validate(order: [Int], length: Size) fails OrderError {
   claim if fails error { error.is_for(order, length) }
 
   proof orders_list_each_bit_once(order, length)
-  proof permutation_size(order, range_list(0, length))
   if order.size != length { fail :wrong_count(order.size, length) }
   var listed = BitSet.new()
   for at, column in order {

@@ -26,7 +26,6 @@ proof fn no_word_starts_at_an_end(check: BitSet, order: [Int], position: Int, wo
 
   spec cleared = flipped(word, order[position])
   prove every bit in 0..word.size { not (has_one(cleared, bit) and is_in(check, bit)) }
-  prove meets(cleared, check)
   flips_change_parity(word, order[position], check)
 }
 
@@ -99,7 +98,6 @@ proof fn ends_are_shared(
     spec word = word_from(b, order, b_ends, position, order.size)
     a_word_starts_elsewhere(b, order, b_ends, position, order.size)
     no_word_starts_at_an_end(a[index].bits, order, position, word)
-    prove meets_all(word, b)
   }
 }
 
@@ -128,6 +126,7 @@ proof fn spans_are_shared(a: Checks, b: Checks, position: Int) {
   claim a.columns[position].closer is none or b.columns[position].closer is not none
   claim a.columns[position].opener is none or b.columns[position].opener is not none
 
+  // Openings and closings are both ends, so one argument covers the two.
   both_are_ends(a)
   both_are_ends(b)
   if a.columns[position].closer is some(index) {
