@@ -24,7 +24,7 @@
 - When words tie, any of them may be the best, and the runner-up is a different word with the same score. The same code and confidences always give the same answer in plans that have the same order, but another order may break a tie another way.
 - The search for an order has a fixed seed. It runs before `max_states` is applied, so that limit never changes which order is found.
 - An order that I give must list each column once. It's refused for its size first, then for the first listed column that's outside the word or repeated, and only then for its states. A negative column is outside the word.
-- Two plans with the same order have the same graph, but `next` may number a layer's states differently in each.
+- Two plans of a code that have the same order have the same graph, but `next` may number a layer's states differently in each.
 - A matrix needs at least one row and one column. For a code with no checks, give a row of zeros. A generator needs a row too, so a code of dimension 0 can only be made from checks.
 - In a matrix's text, a line ends at LF, CR or a form feed. Only spaces and tabs may come between a row's bits, and a byte order mark at the start is skipped.
 - Errors count a matrix's rows and columns from 1, leaving out blank lines and spaces. Layers, states, the columns in an order and in its refusal, message positions and the place of a value that isn't a bit in a message or a word count from 0.
