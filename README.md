@@ -116,33 +116,39 @@ A million tries on BCH (63, 39) take over a second, and planning from the order 
 Encoding or reading a CRC-8 frame of 12,008 bits takes about 0.2 ms. But a code that's made from a generator finds a word's message in time that grows with the size of that generator, which is half a second for the same frame. Converting between the two matrices can take time that grows with the cube of the length: about 6 seconds to make the repetition code of 12,000 bits from its generator, and 7 for `generator()` on 2,000 dense checks of 4,000 bits.
 
 ## What's proved
-These hold for any matrix that you give `Code.new` or `Code.from_generator`, any options and any confidences. proved.stet states the first three, and most of those on messages, as calls that a user would make, against your own matrix and in your own bit order. It also states the one on saved orders, and internal/words.stet defines a codeword, a sum of rows, a score and a weight.
+These hold for any code that `Code.new` or `Code.from_generator` accepts, with any options and any confidences. proved.stet states the main ones as calls that a user would make, against your own matrix and in your own bit order. internal/words.stet defines a codeword, a sum of rows, a score and a weight.
 
 - **One path for each codeword.** Following a word with `order()` and `next` reaches the end just if the word meets every row of your check matrix, or is a sum of your generator's rows.
-- **The best two words.** Both are codewords, they differ, and their scores are right. No codeword beats the best one, and no other beats the runner-up, which is missing only if there's no other codeword. This covers the vector code, so no state's cost wraps.
-- **Exact counts.** Each is the number of codewords of that weight, however large, so no sum wraps or carries into the next count.
-- **A minimal trellis for its order.** Every state is on some codeword's path. If two codewords are in different states of a layer, the start of one and the end of the other don't make a codeword, so no trellis could put them in one state.
+- **The best two words.** Both are codewords, they differ, and their scores are right. No codeword beats the best one, and no other beats the runner-up, which is missing only if there's no other codeword. No sum overflows on the way.
+- **Exact counts.** Each is the number of codewords of that weight, however large.
+- **A minimal trellis for its order.** Every state is on some codeword's path, and joining any two states of a layer would let in a word that isn't a codeword.
 - **The limit on states.** A plan's `widths` are those of the trellis that `build` makes. Its `states` is their total. A code needs the states of the starting order or of the one that the search finds, whichever has fewer. It's accepted just if that number is within `max_states`, and the plan's `states` or the refusal's `needed` is that number.
-- **An order that you give.** The plan has your code's words and messages, and never more states than that order has. It has another order only if that has fewer states, and never with no tries. An `OrderError` comes just if the order doesn't list each column once, whatever the limit. It gives both sizes, or else names the first bad column and says why.
+- **An order that you give.** The plan has your code's words and messages, and never more states than that order has. With no tries it keeps your order, and otherwise leaves it only for one with fewer states. An `OrderError` comes just if the order doesn't list each column once, whatever the limit. It gives both sizes, or else names the first bad column and says why.
 - **A saved order.** Any plan's order, handed back to its code with no tries, is accepted just if that plan's states are within the limit. The new plan has the same order, widths, states and memory figures. That it breaks ties in the same way is only tested.
 - **The search.** It makes exactly `order_tries` tries, however long the code, and returns the best order that it met, by its own estimate of the states. That the estimate is good and that the tries get anywhere is only tested.
 - **The limit on counting.** A count is refused just if `counting_bytes()` is over `max_bytes`. The error holds those two numbers, and comes before any layer of counts is made.
-- **Counting memory.** A count makes two layers of counts, which have exactly `counting_bytes()` bytes between them, for a code of any dimension. Each is just the size of the largest layer. Working out that figure never allocates, overflows or panics.
-- **Decoding memory.** The table that `build` makes has exactly `decoding_bytes()` bytes. The loops that go from one layer to the next don't allocate, in decoding or in counting.
+- **Counting memory.** A count works in two tables, each the size of its largest layer of counts. Together they have exactly `counting_bytes()` bytes, for a code of any dimension. Working out that figure never allocates or overflows.
+- **Decoding memory.** The table that `build` makes has exactly `decoding_bytes()` bytes. Working out one layer from the last doesn't allocate, in decoding or in counting.
 - **One message for each codeword.** Every message of `dimension()` bits encodes to a codeword, and every codeword is the word of exactly one message. `read_message` gives that message.
-- **Your rows and your positions.** A code that's made from a generator has just the sums of your rows as its words, and encodes by those rows. A code with message positions puts your message there. If the positions that you choose are accepted, the new code has just those, and the very same checks.
-- **Decoding to messages.** `decode_messages` succeeds just when `decode` does, with the same words and scores. Each message is that of its word under the code that you planned, in any bit order.
-- **A code's matrices.** Row i of `generator()` is the word for message bit i alone, and every message's word is its sum of those rows. Just the codewords meet `check_matrix()`. It has `length() - dimension()` rows, so none is spare, or one row if that's 0.
-- **Refusals.** `Code.new` refuses just a matrix that's empty, uneven or not all bits. `decode` refuses just a wrong number of confidences or too large a total, and it always ends and never panics. `encode` refuses just a wrong length or a value that isn't a bit, and `read_message` just what isn't a codeword.
+- **Your rows and your positions.** A code that's made from a generator has just the sums of your rows as its words, and encodes by those rows. A code with message positions puts your message there. If the positions that you choose are accepted, the new code has just those positions, and the same words.
+- **Decoding to messages.** When `decode_messages` answers, it gives the words and scores that `decode` does. Each message is that of its word under the code that you planned, in any bit order.
+- **A code's matrices.** Row i of `generator()` is the word for message bit i alone, and every message's word is its sum of those rows. Just the codewords meet `check_matrix()`. It has `length() - dimension()` rows, so none is spare, except that a code with no checks gets one row.
+- **Refusals.** `Code.new` refuses just a matrix that's empty, uneven or not all bits. `decode` refuses just a wrong number of confidences or too large a total. `encode` refuses just a wrong length or a value that isn't a bit, and `read_message` just what isn't a codeword.
+- **No endless loops.** Making a code from rows, choosing its positions, getting its matrices, encoding, reading, planning, building, decoding and counting never loop forever. How long they take isn't proved.
 
-Apart from `decode` and `counting_bytes`, the proofs cover calls that return. `Code.new`, `from_generator`, `with_message_positions`, `encode`, `read_message`, `generator`, `check_matrix`, `plan`, `plan_from`, `build`, `decode_messages` and `count_by_weight` are proved never to loop forever, but not to be free of panics, and their indexes and sums that aren't proved safe are checked at run time. So are the layer and the state that you give `next`. The proofs rely on the claims of Stet's `bitset` and `big`.
+The proofs rely on the claims of Stet's `bitset` and `big`, and these rules share three gaps:
+
+- **Other refusals.** Nothing proves that `from_generator`, `with_message_positions` and `decode_messages` accept all that they should. That's only tested.
+- **Other memory.** The proofs give the sizes of the tables. That nothing else large is allocated, even by a plan that's refused, is only tested.
+- **Panics.** `decode` and `counting_bytes` are proved never to panic. For the other calls, the rules cover those that return, and an index or a sum that isn't proved safe is checked at run time. So are the layer and the state that you give `next`.
 
 ## What's only tested
 - **Reading text and `has`** are compared with trying every word, on generated codes of up to 11 bits. Each of the first 256 characters, and a sample of the others, is tried between two rows of text. `has` is also tried on codes of up to 200 bits.
 - **Which generators and lists of positions are refused,** which row or position a refusal names, and that the default positions are the leftmost, are compared with trying every word, on generated codes of up to 11 bits. Which error a bad message or word gets is tested by examples.
+- **That `decode_messages` accepts and refuses what `decode` does.** Both are run on generated codes of up to 10 bits, and each of the two refusals is tested by an example.
 - **That choosing positions changes no plan, count or decoded word,** even in a tie, is tested on the same codes. The proofs only say that the checks, which those come from, are unchanged.
 - **That a saved order decodes to the same words in a tie** is tested on generated codes of up to 30 bits, with erased and hard bits, and with every bit erased on BCH (63, 45) and a code of 2,200 bits. The proofs only say that both plans find two best words.
 - **That a long code stays small.** The CRC-8 code of 12,008 bits is measured to ask the heap for under 4 MiB in all. The built program sends a frame of a million bits and plans it from a given order, in at most 256 bytes for each, and gets the CRC that a shift register does. Planning and building are measured not to copy a generator.
 - **How good the order is.** By default the search finds the best order of the Golay code and of shuffled Reed-Muller codes of 32 and 64 bits, and gets the two BCH codes above down to the states in the table. It also finds orders that fit for interleaved codes of 600 and 12,060 bits, and with 100,000 tries for one of 2,200.
-- **What's really allocated.** On four codes, whose counts take one to three machine words, the bytes that `build` and `count_by_weight` ask of the heap are those that the plan gave, plus at most 192 for each bit of the code. The proofs give the sizes of the table and the two layers, but not that nothing else is allocated. So counting is also measured at eight dimensions from 191 to 2,048, where it takes `counting_bytes()` and room for its results. Decoding is measured to allocate only its two words, a plan or its refusal to allocate no states, and a refused count to allocate nothing.
+- **What's really allocated.** On four codes, whose counts take one to three machine words, the bytes that `build` and `count_by_weight` ask of the heap are those that the plan gave, plus at most 192 for each bit of the code. Counting is also measured at eight dimensions from 191 to 2,048, where it takes `counting_bytes()` and room for its results. Decoding is measured to allocate only its two words, a plan or its refusal to allocate no states, and a refused count to allocate nothing.
 - **That the calls return, and that optimized code agrees.** Paths, minimality, decoding and counts are compared with trying every word on generated codes, and decoding with a plain syndrome decoder on codes of up to 80 bits. Counts are compared with published ones and with formulas. Edges are followed through layers of up to 2^31 states, which is wider than any limit allows. The built program decodes and counts a code with two million states, decodes one with a layer of 2^26, and counts one that needs exactly the default 2^30 bytes.
