@@ -18,3 +18,23 @@ These break no rule, and most are gaps that README.md or NOTES.md names, but eac
 4. **Very long codes are slow to make or to refuse.** A generator with one row of 32,768 ones takes 166 s to become a code, and the 16 rows of the first-order Reed-Muller code of that length take 81 s. The README warns of this cubic time. The default `plan` takes 24 s on the repetition code of 12,000 bits, and 55 s to refuse the million-bit CRC-8, against 0.1 s or less with no tries. The spec is for short codes. Do these lengths matter to you?
 5. **A saved order doesn't keep the state numbers.** For the Golay (23, 12) code from its generator, 1,352 of the 4,346 possible calls of `next` answer differently in the default plan and in the one made from its order. A table that a user saves by state number would be wrong after a restart, with no error. The README says that the numbers may differ. Should "the same plan" include them?
 6. **A bad order is refused though the columns' own would fit,** which is the open question in NOTES.md. Thirty bits, each sent twice in a row, need 91 states. Given the even columns and then the odd ones, with no tries, they're refused as needing 3,221,225,470. The default tries get back to 91. That's how I read the ticket too.
+
+## 2027-01-08, a second review, at 6f4c62a
+**I found no bug.** I looked where the review above didn't, in built programs that got the package by `stet add`.
+
+### What I tried
+- **400 random codes of up to 400 bits, against a separate syndrome decoder and counter,** since most have too many words to list. Lengths were mostly at or beside multiples of 64, and the columns were shuffled. Each code was given as checks, as mixed and repeated checks, and as a dense generator. All counts and all 8,400 decodings agreed, of which 7,050 were ties. The three forms got the same order and the same words.
+- **Other builds.** Those answers were identical in a plain build, one without AVX-512 and a release. On four codes, JavaScript and Wasm gave the native orders, counts and ties. Node 22 crashed while running the Wasm with its experimental WASI module, but the same file ran to the end with a small host of my own.
+- **Reuse.** One plan shared by 200 parallel jobs, a copied trellis, and a trellis that had decoded or refused other words all gave the same answers as before.
+- **The search, against the true best order** of 300 random codes of 10 to 17 bits. It found the best for 289, and was at most 15% over for the rest.
+- **Real memory and times.** Decoding and counting 18 million states peaked at 1.20 GB, where the plan told of 1.21 GB. I also timed each call per word, and the refusal of LDPC codes of up to 8,000 bits (5 s).
+- **Files that resemble a matrix.** The alist and MATLAB forms, comments, UTF-16 and trailing NULs are refused. A matrix that's pasted twice gives the same code.
+
+### For the owner to decide
+These break no rule, but each could hurt a user. The worst is first.
+
+1. **Messages can cost far more than decoding.** Take the usual convolutional code (171, 133) on 1,000 bits, whose generator's row i is 2i zeros, then 11010011111011, then zeros. For 10,000 frames, `decode` takes 1.3 s and `decode_messages` 63 s. That's 3 ms to find each message, which plain Python does in 0.24 ms. Short codes show it too: Hamming (255, 247) decodes to messages in 208 µs if it's made from its generator, and in 13 µs from its checks, though the messages are the same. I don't call it a bug, because the README names this cost. It doesn't name the opposite one: made from its checks, that convolutional code takes 2 ms to `encode` a frame, against 24 µs from its generator, and on 1,500 bytes it takes 0.5 s. So neither form is fast both ways. Do you want these calls tuned?
+2. **The search can get a count refused that fits in the columns' own order.** Take the CRC-16 `codes.cyclic(48, 0x11021)`, and then 1,024 bits that no check touches, like a checked header before a payload. With no tries it counts in 1.5 s and 588,251,136 bytes. The default plan has a seventh of the states, but its count is refused as needing 4,697,096,192 bytes. The search also raised `counting_bytes()` for 69 of 1,500 random codes of up to 40 bits, by at most 75%. The rules only promise no more states. Should the README say so, and suggest no tries when a count is refused?
+3. **A file of checks that's cut at the end of a row is taken for another code, with no warning.** Without its last row, the README's Hamming matrix decodes -9, 7, 1, 8, -6, 2, 5 to 1010100, which isn't a Hamming word, and not to 1000110. A file with the checks, a blank line and then the generator is read as one matrix, and gives 1010101. Both are well formed, and the only sign is that `dimension()` is 5 or 3, and not 4. Should the README's receiver check the dimension?
+4. **The default search refuses some ordinary codes that have a small trellis.** The convolutional code (7, 5) on 256 bits, with one output stream after the other, has ones in row i at i, i + 1, i + 2, i + 258 and i + 260. It's refused as needing 19,207,750 states, where alternating the streams needs 3,070. Thirty-two interleaved blocks of BCH (31, 21) are refused as needing 5.3 trillion, where one block after another needs 458,657. Both fit with 100,000 tries, as the README allows, but the error names only `max_states`, which points a user at the wrong option. Should it mention `order_tries` and `plan_from`?
+5. **Scaling floats "as the demo does" fails from about 2,100 bits.** With the demo's factor of a million and its noise, a CRC-8 refused 1 word in 200 as too confident at 2,056 bits, 55 at 2,104, and every word of your 1,500-byte frame. The README gives the limit. Should it also say that the factor has to shrink with the length?
