@@ -51,12 +51,38 @@ test "a code that's refused in the order of its columns is accepted in a given o
   expect code.plan_from(List.filled_by(600, at => 300 * (at % 2) + at / 2), no_tries).states == 901
 }
 
-test "a given order is the start even if the order of the columns is better" {
-  code = Code.parse("1100\n0011")
-  expect code.plan(no_tries).states == 7
-  expect code.plan_from([0, 2, 1, 3], no_tries).states == 10
-  expect code.plan_from([0, 2, 1, 3]).states == 7
-  expect refusal(code, [0, 2, 1, 3], 7) == TooManyStates { needed: nat(10), max_states: 7 }
+fn columns_in_order(length: Size) -> List<Size> { List.filled_by(length, at => at) }
+
+test "a code that fits in the order of its columns is accepted in a far worse one" {
+  code = Code.new(List.filled_by(30, check => List.filled_by(60, at => u8(Int(at / 2 == check)))))
+  evens_then_odds = List.filled_by(60, at => 2 * (at % 30) + at / 30)
+  plan = code.plan_from(evens_then_odds, Options { ..no_tries, max_states: each(91, 1 << 32) })
+  expect plan.order() == columns_in_order(60) and plan.states == 91
+  expect refusal(code, evens_then_odds, 90) == TooManyStates { needed: nat(91), max_states: 90 }
+}
+
+test "a given order gives way to the order of the columns if that's better, but not in a tie" {
+  worse = hamming().plan_from([6, 5, 4, 1, 2, 3, 0], no_tries)
+  expect worse.order() == columns_in_order(7)
+  expect worse.widths == [0, 1, 2, 2, 3, 2, 1, 0] and worse.states == 26
+
+  tied = hamming().plan_from([6, 5, 4, 3, 2, 1, 0], no_tries)
+  expect tied.order() == [6, 5, 4, 3, 2, 1, 0] and tied.states == 26
+}
+
+// This order has 638 states, and three tries from it reach 422.
+test "the order of the columns is compared with the one that the tries reach" {
+  order: List<Int> = [15, 9, 5, 4, 7, 3, 2, 6, 12, 13, 1, 10, 14, 11, 0, 8]
+  expect demo_code().plan_from(order).states == 118
+
+  order_tries = each(0, 3)
+  plan = demo_code().plan_from(order, Options { order_tries })
+  expect plan.order() == columns_in_order(16) and plan.states == 382
+  expect demo_code()
+    .plan_from(order, Options { max_states: 381, order_tries }) fails TooManyStates {
+      needed: nat(382),
+      max_states: 381,
+    }
 }
 
 test "a plan leaves the given order only for one with fewer states" (seed: Int) {
