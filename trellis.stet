@@ -288,6 +288,8 @@ pub type Plan {
 }
   claim @checks.has_widths(@widths) and @states == sizes.states_in(@widths)
   claim @widths.size <= @states <= 1 << 32
+  // However it was made, it has no more states than its code has in the order of the columns.
+  claim orders.own_order_needs_at_least(@checks, @states)
   claim @encoder.is_for(@checks)
 
 pub spec fn Plan.is_codeword(self, word: [u8]) -> Bool {

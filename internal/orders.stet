@@ -1,4 +1,4 @@
-// Checks a bit order that comes from the caller.
+// Checks a bit order that comes from the caller, and says how it compares with that of the columns.
 
 part proofs/orders
 
@@ -8,6 +8,7 @@ import ./checks {
   meets_all, order_of, orders_list_each_bit_once,
 }
 import ./parities { flipped, flips_change_parity }
+import ./sizes { states_in }
 import ./words { has_one, is_word }
 
 // Columns count from 0.
@@ -65,4 +66,20 @@ pub fn validate(order: [Int], length: Size) fails OrderError {
   }
 
   proof pigeonhole_in_range(order, column => column, 0, length)
+}
+
+// The code of these checks has at least this many states in the order of the caller's columns.
+pub spec fn own_order_needs_at_least(checks: Checks, states: Int) -> Bool {
+  opaque
+  every own: Checks {
+    every widths: List<Size> {
+      if is_in_own_order(own, checks) and own.has_widths(widths) { states <= states_in(widths) }
+    }
+  }
+}
+
+// `own` is the same code as `checks`, in the order of the caller's columns.
+pub spec fn is_in_own_order(own: Checks, checks: Checks) -> Bool {
+  order_of(own.columns) == range_list(0, checks.columns.size)
+    and have_same_words(own.rows, checks.rows, checks.columns.size)
 }

@@ -85,15 +85,29 @@ test "the order of the columns is compared with the one that the tries reach" {
     }
 }
 
-test "a plan leaves the given order only for one with fewer states" (seed: Int) {
+test "no plan has more states than the given order or that of the columns, or is refused for more" (
+  seed: Int,
+) {
   matrix = model.small_matrix(seed)
   var rng = random.stream(seed, 1)
   order = model.random_order(edit rng, matrix[0].size)
-  order_tries = each(0, 3, 100)
-  plan = Code.new(matrix).plan_from(order, Options { order_tries })
+  in_given_order = model.fewest_states_by_layer(matrix, order).sum()
+  in_own_order = model.fewest_states_by_layer(matrix, columns_in_order(order.size)).sum()
+  options = Options { max_states: min(in_given_order, in_own_order), order_tries: each(0, 3, 100) }
+  plan = Code.new(matrix).plan_from(order, options)
   expect plan.widths.map(width => 1 << width) == model.fewest_states_by_layer(matrix, plan.order())
+  expect plan.states <= options.max_states
+
+  // A plan leaves the given order only for one with fewer states.
   expect plan.order() == order
-    or order_tries > 0 and plan.states < model.fewest_states_by_layer(matrix, order).sum()
+    or plan.states < in_given_order
+      and (options.order_tries > 0 or plan.order() == columns_in_order(order.size))
+
+  max_states = plan.states - 1
+  expect Code.new(matrix).plan_from(order, Options { ..options, max_states }) fails TooManyStates {
+    needed: nat(plan.states),
+    max_states,
+  }
 }
 
 test "the tries are spent as they would be if the columns were in the given order" (seed: Int) {
@@ -101,9 +115,10 @@ test "the tries are spent as they would be if the columns were in the given orde
   matrix = model.random_matrix(edit rng, 8, 20, 0.3)
   order = model.random_order(edit rng, 20)
   options = Options { order_tries: each(5, 100) }
-  rearranged = Code.new(matrix.map(row => model.bits_at(row, order))).plan(options)
+  reached = Code.new(matrix.map(row => model.bits_at(row, order))).plan(options)
+  own = Code.new(matrix).plan(no_tries)
   expect Code.new(matrix).plan_from(order, options).order()
-    == rearranged.order().map(at => order[at])
+    == if own.states < reached.states { own.order() } else { reached.order().map(at => order[at]) }
 }
 
 test "words and counts are in the order of the columns, whatever order is given" (seed: Int) {
