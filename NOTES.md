@@ -1,16 +1,16 @@
 # Notes
 
 ## Open questions about the spec
-- If I give an order that has more states than the order of my columns, should planning fall back to the columns' order? It doesn't. The ticket has planning start from my order and spend its tries from there, so that order is taken as my own in rules 4 and 7. With no tries I get just that order, or a refusal with its states, even if the code would fit with no order given.
+None.
 
 ## Rules that must always hold
 1. Every codeword has exactly one path through the trellis, and no other word has any.
 2. No codeword scores higher than the decoded word, and no other codeword scores higher than the runner-up.
 3. Confidences go in and words come out in my own bit order, whatever order the trellis uses.
-4. A code that needs more states than my limit is refused before memory is set aside for them. A code that fits, in my own order or in the one that the search found, is accepted, and a refusal gives the states of the better of the two. Here and in rule 7, my own order is the one that I give for planning, or that of my columns if I give none.
+4. A code that needs more states than my limit is refused before memory is set aside for them. A code that fits in the order of my columns, in one that I give or in the one that the search found is accepted, and a refusal gives the states of the best of those.
 5. The memory that I'm told of before building is the memory that's allocated for the states, in decoding and in counting, for a code of any dimension.
 6. The counts by weight are exact, however large they get.
-7. No trellis in the same bit order has fewer states, and trying other orders never leaves me with more states than my own order has.
+7. No trellis in the same bit order has fewer states, and no plan has more states than the order of my columns has, whatever order I give and however many tries.
 8. A count that needs more bytes than my limit is refused before memory is set aside for it, and no other count is refused.
 9. Every message encodes to a codeword, and every codeword is the word of exactly one message. Reading that word, or decoding to it, gives that message, whatever order the trellis uses.
 10. A code made from a generator has just the sums of my rows as its words, and encodes by those rows. A systematic code puts my message at its positions.
@@ -23,6 +23,7 @@
 ## Other rules
 - When words tie, any of them may be the best, and the runner-up is a different word with the same score. The same code and confidences always give the same answer in plans that have the same order, but another order may break a tie another way.
 - The search for an order has a fixed seed. It runs before `max_states` is applied, so that limit never changes which order is found.
+- The tries are spent from the order that I give, and never from that of my columns as well. If my columns' order has fewer states than the order that they reach, the plan is in my columns' order. In a tie, it keeps the order that was reached.
 - An order that I give must list each column once. It's refused for its size first, then for the first listed column that's outside the word or repeated, and only then for its states. A negative column is outside the word.
 - Two plans of a code that have the same order have the same graph, but `next` may number a layer's states differently in each.
 - A matrix needs at least one row and one column. For a code with no checks, give a row of zeros. A generator needs a row too, so a code of dimension 0 can only be made from checks.

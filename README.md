@@ -89,12 +89,12 @@ That plan has the same order, widths, states and memory figures as the first, an
 - **Words and confidences are always in the order of your matrix's columns.** A word, such as `decoded.best.word`, is a list of bytes that are 0 or 1.
 - **A message** is such a list too. Its word is the sum, mod 2, of the generator's rows where it has a 1. Encoding and reading need no plan, so they work on a code whose trellis would be refused.
 - **Message positions** are your columns, counted from 0. A code that's made from checks takes each one from the left, unless its bit is fixed by those already taken.
-- **An order** lists each of your columns once, counted from 0, as the trellis reads them. `plan` starts from the order of your columns, and `plan_from` from the one that you give, even if that has more states. Each leaves its starting order only for one with fewer states.
+- **An order** lists each of your columns once, counted from 0, as the trellis reads them. `plan` starts from the order of your columns, and `plan_from` from the one that you give. Each leaves its starting order only for one with fewer states. If the order of your columns has fewer than the one that `plan_from` reaches, it plans in that, so giving an order never costs more states than your columns' order does.
 - **A long code with few checks stays small.** Making a CRC-8 code of 12,008 bits from its checks, choosing its positions, encoding and reading take under 4 MiB together. Only `generator()` grows with the square of the length, at a byte for each entry. A code that's made from a generator keeps your rows and works out all of its checks, so it does grow that way.
 - **A score** adds the confidences of a word's zeros and subtracts those of its ones. If they're proportional to log-likelihood ratios, the best word is the most likely one. Give 0 for an erased bit.
 - **Confidences are integers,** of type `i32`, so scores are exact. Scale and round floats, as the demo does. `decode` refuses a word whose confidences' magnitudes add up to more than 2^31 - 1.
 - **`Options { max_states }`** limits the states of all layers together. It's 2^22 unless you set it, and can be up to 2^32. Over the limit, `plan` or `plan_from` fails with `TooManyStates`, which says how many were needed.
-- **`Options { order_tries }`** is how long to look for a narrower order. It's 20,000 unless you set it, and 0 keeps the starting order. A code needs the states of the best order that's found in those tries, and `plan` doesn't search longer before refusing. The trellis is minimal for that order, but a better one may exist, so a code that's refused may fit with more tries.
+- **`Options { order_tries }`** is how long to look for a narrower order. It's 20,000 unless you set it, and with 0 there's no search. A code needs the states of the best order that's found in those tries, and `plan` doesn't search longer before refusing. The trellis is minimal for that order, but a better one may exist, so a code that's refused may fit with more tries.
 - **`max_bytes`** limits the memory of counting. It's 2^30 unless you give one, and can be any size from 0 up. If the plan's `counting_bytes()` is over it, `count_by_weight` fails before it allocates anything, with a `TooManyBytes` that holds `needed` and `max_bytes`. The trellis still decodes, and counts if you call again with a high enough limit. Planning, building and decoding take no notice of it.
 - **Memory.** Decoding takes 4 bytes for each state, and at least 32 for each layer. Counting can take far more: within the default `max_states`, over 3 GiB for a code of 128 bits, and a terabyte for one of 2,000. Running out of memory stops your program, so keep `max_bytes` to what you can spare. Both figures are what's allocated for the states, and leave out what grows only with the matrix, such as the results.
 
@@ -122,8 +122,8 @@ These hold for any code that `Code.new` or `Code.from_generator` accepts, with a
 - **The best two words.** Both are codewords, they differ, and their scores are right. No codeword beats the best one, and no other beats the runner-up, which is missing only if there's no other codeword. No sum overflows on the way.
 - **Exact counts.** Each is the number of codewords of that weight, however large.
 - **A minimal trellis for its order.** Every state is on some codeword's path, and joining any two states of a layer would let in a word that isn't a codeword.
-- **The limit on states.** A plan's `widths` are those of the trellis that `build` makes. Its `states` is their total. A code needs the states of the starting order or of the one that the search finds, whichever has fewer. It's accepted just if that number is within `max_states`, and the plan's `states` or the refusal's `needed` is that number.
-- **An order that you give.** The plan has your code's words and messages, and never more states than that order has. With no tries it keeps your order, and otherwise leaves it only for one with fewer states. An `OrderError` comes just if the order doesn't list each column once, whatever the limit. It gives both sizes, or else names the first bad column and says why.
+- **The limit on states.** A plan's `widths` are those of the trellis that `build` makes. Its `states` is their total. A code needs the states of your columns' order, of the order that you give or of the one that the search finds, whichever has fewest. It's accepted just if that number is within `max_states`, and the plan's `states` or the refusal's `needed` is that number.
+- **An order that you give.** The plan has your code's words and messages, and never more states than that order or your columns' order has. It leaves your order only for one with fewer states, which with no tries can only be that of your columns. It falls back on your columns' order just if that has fewer states than the order that was reached. An `OrderError` comes just if the order doesn't list each column once, whatever the limit. It gives both sizes, or else names the first bad column and says why.
 - **A saved order.** Any plan's order, handed back to its code with no tries, is accepted just if that plan's states are within the limit. The new plan has the same order, widths, states and memory figures. That it breaks ties in the same way is only tested.
 - **The search.** It makes exactly `order_tries` tries, however long the code, and returns the best order that it met, by its own estimate of the states. That the estimate is good and that the tries get anywhere is only tested.
 - **The limit on counting.** A count is refused just if `counting_bytes()` is over `max_bytes`. The error holds those two numbers, and comes before any layer of counts is made.

@@ -328,32 +328,39 @@ pub fn Code.plan(self, options: Options = Options {}) -> Plan fails TooManyState
   claim if succeeds { result.is_of(self) }
   claim if succeeds { identical(result.encoder, @encoder) }
 
-  @plan_starting_at(@checks, options)
+  found = search.narrowest(@checks, options.order_tries)
+  @plan_in(narrower(@checks, found), options.max_states)
 }
 
 // This is wrong_count(given, needed), or else outside or repeated, with the first bad column.
 pub type OrderError = orders.OrderError
 
-// Plans as `plan` does, but starts from this order, which has the form of a plan's `order()`.
+// Plans as `plan` does, but starts from this order, which has the form of a plan's `order()`. If
+// the order of the columns has fewer states than the one that the tries reach, it plans in that.
 pub fn Code.plan_from(self, order: [Int], options: Options = Options {}) -> Plan
     fails OrderError | TooManyStates {
   spec is_order = is_permutation(order, range_list(0, @checks.columns.size))
+  spec in_own_order = sizes.states_in(@checks.widths())
   claim terminates
   claim (fails OrderError(_)) == not is_order
   claim if fails OrderError(error) { error.is_for(order, @checks.columns.size) }
 
-  // The code is judged as in `plan`, with this order in place of that of the columns.
+  // The code is judged by the best of this order, the one that's found and that of the columns.
   claim if is_order {
     start = @checks.in_order(order)
     in_given_order = sizes.states_in(start.widths())
-    needed =
-      min(in_given_order, sizes.states_in(search.narrowest(start, options.order_tries).widths()))
+    in_found_order = sizes.states_in(search.narrowest(start, options.order_tries).widths())
+    needed = min(min(in_given_order, in_found_order), in_own_order)
     succeeds == (needed <= options.max_states)
       and (if succeeds { result.states == needed })
       and if fails TooManyStates(refusal) {
         refusal.needed.value() == needed and refusal.max_states == options.max_states
       }
   }
+
+  // Giving an order never makes things worse than the order of the columns does.
+  claim if is_order and in_own_order <= options.max_states { succeeds }
+  claim if succeeds { result.states <= in_own_order }
 
   // The plan leaves this order only for one with fewer states.
   claim if succeeds and is_order {
@@ -362,7 +369,24 @@ pub fn Code.plan_from(self, order: [Int], options: Options = Options {}) -> Plan
       and (order_of(result.checks.columns) == order or result.states < in_given_order)
   }
 
-  claim if succeeds and options.order_tries == 0 { order_of(result.checks.columns) == order }
+  // It takes the order of the columns just if that beats the one that's reached, and not in a tie.
+  claim if succeeds and is_order {
+    start = @checks.in_order(order)
+    found = search.narrowest(start, options.order_tries)
+    (in_given_order, in_found_order) =
+      (sizes.states_in(start.widths()), sizes.states_in(found.widths()))
+    if in_own_order < min(in_given_order, in_found_order) {
+      identical(result.checks, @checks)
+    } else {
+      identical(result.checks, if in_found_order < in_given_order { found } else { start })
+    }
+  }
+
+  claim if succeeds and options.order_tries == 0 {
+    order_of(result.checks.columns) == order
+      or order_of(result.checks.columns) == order_of(@checks.columns)
+  }
+
   claim if succeeds { result.is_of(self) }
   claim if succeeds { identical(result.encoder, @encoder) }
 
@@ -372,7 +396,9 @@ pub fn Code.plan_from(self, order: [Int], options: Options = Options {}) -> Plan
       if saved.is_of(self) and order_of(saved.checks.columns) == order {
         succeeds == (saved.states <= options.max_states)
           and if succeeds {
-            result.widths == saved.widths and result.checks.rows.size == saved.checks.rows.size
+            order_of(result.checks.columns) == order
+              and result.widths == saved.widths
+              and result.checks.rows.size == saved.checks.rows.size
           }
       }
     }
@@ -383,29 +409,42 @@ pub fn Code.plan_from(self, order: [Int], options: Options = Options {}) -> Plan
   prove every saved: Plan {
     if saved.is_of(self) and order_of(saved.checks.columns) == order {
       start.rows.size == saved.checks.rows.size and every widths: List<Size> {
-        if start.has_widths(widths) { widths == saved.widths }
+        (if start.has_widths(widths) { widths == saved.widths })
+          and if @checks.has_widths(widths) { saved.states <= sizes.states_in(widths) }
       }
     }
   } by {
+    orders.own_order_has_no_fewer(@checks, saved.checks, saved.states)
     orders.the_order_decides_the_widths(start, saved.checks, saved.widths)
   }
 
-  @plan_starting_at(start, options)
+  found = search.narrowest(start, options.order_tries)
+  @plan_in(narrower(narrower(start, found), @checks), options.max_states)
 }
 
-fn Code.plan_starting_at(self, start: Checks, options: Options) -> Plan fails TooManyStates {
-  proved require start.columns.size == @checks.columns.size
-    and are_same_code(start.rows, @checks.rows)
+// Keeps the first order unless an exact count shows that the other is better. The search only
+// estimates the states.
+fn narrower(kept: Checks, other: Checks) -> read Checks {
+  claim orders.is_no_wider(result, kept) and orders.is_no_wider(result, other)
 
-  // The search only proposes an order. It's kept if an exact count shows that it's better.
-  found = search.narrowest(start, options.order_tries)
-  is_better = sizes.count_states(found.widths()).compare(sizes.count_states(start.widths())) < 0
-  chosen = if is_better { found } else { start }
+  (kept_widths, other_widths) = (kept.widths(), other.widths())
+  proof orders.widths_are_unique(kept, kept_widths)
+  proof orders.widths_are_unique(other, other_widths)
+  is_better = sizes.count_states(other_widths).compare(sizes.count_states(kept_widths)) < 0
+  if is_better { other } else { kept }
+}
+
+fn Code.plan_in(self, chosen: Checks, max_states: StateLimit) -> Plan fails TooManyStates {
+  proved require chosen.columns.size == @checks.columns.size
+    and are_same_code(chosen.rows, @checks.rows)
+  proved require orders.is_no_wider(chosen, @checks)
+  claim if succeeds { identical(result.checks, chosen) }
 
   widths = chosen.widths()
-  states = sizes.states_within(widths, options.max_states)
-    else fail TooManyStates { needed: sizes.count_states(widths), max_states: options.max_states }
+  states = sizes.states_within(widths, max_states)
+    else fail TooManyStates { needed: sizes.count_states(widths), max_states }
 
+  proof orders.own_order_needs_its_states(@checks, chosen, widths)
   Plan { checks: chosen, encoder: @encoder, widths, states }
 }
 

@@ -83,3 +83,15 @@ pub spec fn is_in_own_order(own: Checks, checks: Checks) -> Bool {
   order_of(own.columns) == range_list(0, checks.columns.size)
     and have_same_words(own.rows, checks.rows, checks.columns.size)
 }
+
+// The trellis of `a` has no more states than that of `b`.
+pub spec fn is_no_wider(a: Checks, b: Checks) -> Bool {
+  opaque
+  every a_widths: List<Size> {
+    every b_widths: List<Size> {
+      if a.has_widths(a_widths) and b.has_widths(b_widths) {
+        states_in(a_widths) <= states_in(b_widths)
+      }
+    }
+  }
+}

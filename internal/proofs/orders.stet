@@ -170,17 +170,44 @@ pub proof fn the_order_decides_the_widths(a: Checks, b: Checks, b_widths: [Size]
   closers_count_alike(a.columns, b.columns, length)
   each_check_closes_once(a, length)
   each_check_closes_once(b, length)
-  prove every widths: List<Size> {
-    if a.has_widths(widths) { widths == b_widths }
+  widths_are_unique(b, b_widths)
+}
+
+pub proof fn widths_are_unique(checks: Checks, widths: [Size]) {
+  require checks.has_widths(widths)
+
+  claim every other: List<Size> {
+    if checks.has_widths(other) { other == widths }
   } by {
-    widths_are_unique(b, widths, b_widths)
+    prove every layer in 0..widths.size { other[layer] == widths[layer] }
   }
 }
 
-proof fn widths_are_unique(checks: Checks, a: [Size], b: [Size]) {
-  require checks.has_widths(a), checks.has_widths(b)
+pub proof fn own_order_needs_its_states(own: Checks, checks: Checks, widths: List<Size>) {
+  require is_in_own_order(own, checks), is_no_wider(checks, own), checks.has_widths(widths)
 
-  claim a == b
+  claim own_order_needs_at_least(checks, states_in(widths))
 
-  prove every layer in 0..a.size { a[layer] == b[layer] }
+  prove every other: Checks {
+    every other_widths: List<Size> {
+      if is_in_own_order(other, checks) and other.has_widths(other_widths) {
+        own.has_widths(other_widths)
+      }
+    }
+  } by {
+    prove every position in 0..own.columns.size {
+      own.columns[position].growth() == other.columns[position].growth()
+    } by {
+      spans_are_shared(own, other, position)
+      spans_are_shared(other, own, position)
+    }
+  }
+}
+
+pub proof fn own_order_has_no_fewer(own: Checks, checks: Checks, states: Int) {
+  require is_in_own_order(own, checks), own_order_needs_at_least(checks, states)
+
+  claim every widths: List<Size> {
+    if own.has_widths(widths) { states <= states_in(widths) }
+  }
 }
