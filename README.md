@@ -34,6 +34,11 @@ by weight [1, 0, 0, 7, 7, 0, 0, 1]
 
 examples/demo.stet measures a homemade code and decodes floats from a noisy channel. Build and run it with `stet build examples/demo.stet -o tmp/demo && tmp/demo`.
 
+## Ties and error rates
+**Ties aren't broken fairly.** When several words have the best score, the decoder chooses by a fixed rule that favors zeros. Ties are common with hard or erased bits. Equal scores show one: the runner-up's score equals the best word's just if they tie.
+
+**So measure error rates with random messages,** as the demo does, and never by sending only the zero word. With Golay (24, 12) sent as confidences of 1 and -1, and each bit flipped with a chance of 5%, about 0.5% of zero words come back wrong, but 2.5% of random words do.
+
 ## Saving an order
 A longer search can find a narrower trellis, and you only have to run it once. Save the plan's order:
 

@@ -1,5 +1,6 @@
 import random
 import trellis { Candidate, Code, DecodeError, Decoded }
+import ../examples/codes
 import ./helpers { build }
 import ./model { Matrix }
 
@@ -50,6 +51,15 @@ test "one sure bit outweighs two doubtful ones" {
     best: Candidate { word: [1, 1, 1], score: 4 },
     runner_up: Candidate { word: [0, 0, 0], score: -4 },
   }
+}
+
+test "equal scores show a tie" {
+  code = Code.new(codes.golay())
+  confidences = List.filled(4, i32(-1)) + List.filled(20, i32(1))
+  expect model.sums(code.generator(), 24).count(word => model.score(word, confidences) == 16) == 6
+
+  var graph = build(codes.golay())
+  expect_best_two(graph.decode(confidences), codes.golay(), confidences, [16, 16])
 }
 
 test "a code with one codeword has no runner-up" {
