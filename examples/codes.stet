@@ -1,4 +1,5 @@
-// Matrices of some well-known codes, for the examples and the tests. All but `shifts` are checks.
+// Matrices of some well-known codes, for the examples and the tests. They're checks, unless their comments
+// say otherwise.
 
 pub type Matrix = List<List<u8>>
 
@@ -29,6 +30,14 @@ pub fn shifts(length: Size, pattern: [u8]) -> Matrix {
     spare + 1,
     row => List.filled(row, u8(0)) + pattern + List.filled(spare - row, u8(0)),
   )
+}
+
+// A generator matrix of the convolutional code (7, 5), with one output stream after the other.
+pub fn two_streams(dimension: Size) -> Matrix {
+  stream = dimension + 2
+  List.filled_by(dimension, row => List.filled_by(2 * stream, at => {
+    u8(Int([0, 1, 2, stream, stream + 2].has(at - row)))
+  }))
 }
 
 // Adds a bit that makes the weight of every word even.

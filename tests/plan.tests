@@ -34,6 +34,19 @@ test "a refusal says how many states are needed, even if no integer could hold t
     == "the trellis needs 3802951800684688204490109616126 states, but max_states is 4194304"
 }
 
+test "a refusal points to a better order, as well as to the limit" {
+  set_time_limit(120s)
+  code = Code.from_generator(codes.two_streams(256))
+  var message = ""
+  _ = code.plan() catch e { message = "{e}" }
+  expect message
+    == "the trellis needs 19207750 states, but max_states is 4194304 "
+      + "(more order_tries, or a bit order of your own, may need fewer)"
+
+  alternating = List.filled_by(516, at => 258 * (at % 2) + at / 2)
+  expect code.plan_from(alternating, Options { order_tries: 0 }).states == 3070
+}
+
 test "billions of states can be planned, since a plan doesn't allocate them" {
   options = Options { max_states: 1 << 32, order_tries: 0 }
   expect sent_twice(30).plan(options).states == 3 * (1 << 30) - 2
