@@ -47,6 +47,27 @@ test "a refusal points to a better order, as well as to the limit" {
   expect code.plan_from(alternating, Options { order_tries: 0 }).states == 3070
 }
 
+test "every refusal gives its two numbers and the other way out, however it came about" (
+  seed: Int,
+) {
+  code = Code.new(model.small_matrix(seed))
+  var rng = random.stream(seed, 1)
+  order = model.random_order(edit rng, code.length())
+  options = Options { max_states: rng.between(1, code.length()), order_tries: each(0, 100) }
+  _ = (if each(false, true) {
+    code.plan_from(order, options)
+  } else {
+    code.plan(options)
+  }) catch TooManyStates(refusal) {
+    expect "{refusal}"
+      == "the trellis needs {refusal.needed} states, but max_states is {options.max_states} "
+        + "(more order_tries, or a bit order of your own, may need fewer)"
+    return
+  }
+
+  panic("a trellis has more layers than its code has bits")
+}
+
 test "billions of states can be planned, since a plan doesn't allocate them" {
   options = Options { max_states: 1 << 32, order_tries: 0 }
   expect sent_twice(30).plan(options).states == 3 * (1 << 30) - 2
