@@ -98,7 +98,7 @@ That plan has the same order, widths, states and memory figures as the first, an
 - **A long code with few checks stays small.** Making a CRC-8 code of 12,008 bits from its checks, choosing its positions, encoding and reading take under 4 MiB together. Only `generator()` grows with the square of the length, at a byte for each entry. A code that's made from a generator keeps your rows and works out all of its checks, so it does grow that way.
 - **A score** adds the confidences of a word's zeros and subtracts those of its ones. If they're proportional to log-likelihood ratios, the best word is the most likely one. Give 0 for an erased bit.
 - **Confidences are integers,** of type `i32`, so scores are exact. Scale and round floats, as the demo does. `decode` refuses a word whose confidences' magnitudes add up to more than 2^31 - 1.
-- **`Options { max_states }`** limits the states of all layers together. It's 2^22 unless you set it, and can be up to 2^32. Over the limit, `plan` or `plan_from` fails with `TooManyStates`, which says how many were needed.
+- **`Options { max_states }`** limits the states of all layers together. It's 2^22 unless you set it, and can be up to 2^32. Over the limit, `plan` or `plan_from` fails with `TooManyStates`, which says how many were needed. Try more `order_tries` or an order of your own before you raise the limit, since a better order may need far fewer.
 - **`Options { order_tries }`** is how long to look for a narrower order. It's 20,000 unless you set it, and with 0 there's no search. A code needs the states of the best order that's found in those tries, and `plan` doesn't search longer before refusing. The trellis is minimal for that order, but a better one may exist, so a code that's refused may fit with more tries.
 - **`max_bytes`** limits the memory of counting. It's 2^30 unless you give one, and can be any size from 0 up. If the plan's `counting_bytes()` is over it, `count_by_weight` fails before it allocates anything, with a `TooManyBytes` that holds `needed` and `max_bytes`. The trellis still decodes, and counts if you call again with a high enough limit. Planning, building and decoding take no notice of it.
 - **Memory.** Decoding takes 4 bytes for each state, and at least 32 for each layer. Counting can take far more: within the default `max_states`, over 3 GiB for a code of 128 bits, and a terabyte for one of 2,000. Running out of memory stops your program, so keep `max_bytes` to what you can spare. Both figures are what's allocated for the states, and leave out what grows only with the matrix, such as the results.

@@ -273,7 +273,8 @@ pub data TooManyStates { needed: Nat, max_states: StateLimit }
 
 TooManyStates is Shown {
   fn text(self) -> Text {
-    "the trellis needs {@needed} states, but max_states is {@max_states}"
+    "the trellis needs {@needed} states, but max_states is {@max_states} "
+      + "(more order_tries, or a bit order of your own, may need fewer)"
   }
 }
 

@@ -1,5 +1,5 @@
-// Matrices of some well-known codes, for the examples and the tests. They're checks, unless their comments
-// say otherwise.
+// Matrices of some well-known codes, for the examples and the tests. They're checks, unless their
+// comments say otherwise.
 
 pub type Matrix = List<List<u8>>
 

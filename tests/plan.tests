@@ -31,7 +31,8 @@ test "a refusal says how many states are needed, even if no integer could hold t
 
   // That's 3 * 2^100 - 2.
   expect message
-    == "the trellis needs 3802951800684688204490109616126 states, but max_states is 4194304"
+    == "the trellis needs 3802951800684688204490109616126 states, but max_states is 4194304 "
+      + "(more order_tries, or a bit order of your own, may need fewer)"
 }
 
 test "a refusal points to a better order, as well as to the limit" {
