@@ -19,6 +19,7 @@ None.
 13. A long code with few checks takes no memory that grows with the square of its length, unless I ask for its generator or make the code from one.
 14. A plan never has more states than the order that I gave has, and it leaves that order only for one with fewer.
 15. A plan's own order, handed back with no tries, gives the same plan: the same order, widths, states and memory figures, and the same decoded words, even in ties.
+16. Planning from a plan's order, with any number of tries, never needs more states than that plan has.
 
 ## Other rules
 - When words tie, any of them may be the best, the choice needn't be fair, and the runner-up is a different word with the same score. The same code and confidences always give the same answer in plans that have the same order, but another order may break a tie another way.

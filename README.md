@@ -71,6 +71,24 @@ fn main() {
 
 That plan has the same order, widths, states and memory figures as the first, and decodes to the same words, even in ties. Only the numbers that `next` gives a layer's states may differ. If you raised `max_states` for the search, raise it here too.
 
+## Searching further
+**More tries can do worse.** The search is a guess, and a longer one doesn't carry on from a shorter one. BCH (63, 39) needs 9,193,982 states after 50,000 tries, but 20,213,758 after 100,000. So raising `order_tries` can get a code refused that fitted. To search further without that risk, start from the best order so far:
+
+```stet
+import io
+import local/trellis { Code, Options }
+
+fn main() {
+  code = Code.parse(io.read_text("checks.txt"))
+  max_states = 10_000_000
+  first = code.plan(Options { max_states, order_tries: 50_000 })
+  best = code.plan_from(first.order(), Options { max_states, order_tries: 100_000 })
+  Console.print("{first.states} states, and then {best.states}")
+}
+```
+
+With the same limit, the second plan is always accepted, and never has more states than the first.
+
 ## Calls
 | Call | What it does |
 |-|-|
@@ -99,7 +117,7 @@ That plan has the same order, widths, states and memory figures as the first, an
 - **A score** adds the confidences of a word's zeros and subtracts those of its ones. If they're proportional to log-likelihood ratios, the best word is the most likely one. Give 0 for an erased bit.
 - **Confidences are integers,** of type `i32`, so scores are exact. Scale and round floats, as the demo does. `decode` refuses a word whose confidences' magnitudes add up to more than 2^31 - 1.
 - **`Options { max_states }`** limits the states of all layers together. It's 2^22 unless you set it, and can be up to 2^32. Over the limit, `plan` or `plan_from` fails with `TooManyStates`, which says how many were needed. Try more `order_tries` or an order of your own before you raise the limit, since a better order may need far fewer.
-- **`Options { order_tries }`** is how long to look for a narrower order. It's 20,000 unless you set it, and with 0 there's no search. A code needs the states of the best order that's found in those tries, and `plan` doesn't search longer before refusing. The trellis is minimal for that order, but a better one may exist, so a code that's refused may fit with more tries.
+- **`Options { order_tries }`** is how long to look for a narrower order. It's 20,000 unless you set it, and with 0 there's no search. A code needs the states of the best order that's found in those tries, and `plan` doesn't search longer before refusing. The trellis is minimal for that order, but a better one may exist, so a code that's refused may fit with more tries. More tries can also do worse, unless you start from the best order so far, as above.
 - **`max_bytes`** limits the memory of counting. It's 2^30 unless you give one, and can be any size from 0 up. If the plan's `counting_bytes()` is over it, `count_by_weight` fails before it allocates anything, with a `TooManyBytes` that holds `needed` and `max_bytes`. The trellis still decodes, and counts if you call again with a high enough limit. Planning, building and decoding take no notice of it.
 - **Memory.** Decoding takes 4 bytes for each state, and at least 32 for each layer. Counting can take far more: within the default `max_states`, over 3 GiB for a code of 128 bits, and a terabyte for one of 2,000. Running out of memory stops your program, so keep `max_bytes` to what you can spare. Both figures are what's allocated for the states, and leave out what grows only with the matrix, such as the results.
 
@@ -130,6 +148,7 @@ These hold for any code that `Code.new` or `Code.from_generator` accepts, with a
 - **The limit on states.** A plan's `widths` are those of the trellis that `build` makes. Its `states` is their total. A code needs the states of your columns' order, of the order that you give or of the one that the search finds, whichever has fewest. It's accepted just if that number is within `max_states`, and the plan's `states` or the refusal's `needed` is that number.
 - **An order that you give.** The plan has your code's words and messages, and never more states than that order or your columns' order has. It leaves your order only for one with fewer states, which with no tries can only be that of your columns. It falls back on your columns' order just if that has fewer states than the order that was reached. An `OrderError` comes just if the order doesn't list each column once, whatever the limit. It gives both sizes, or else names the first bad column and says why.
 - **A saved order.** Any plan's order, handed back to its code with no tries, is accepted just if that plan's states are within the limit. The new plan has the same order, widths, states and memory figures. That it breaks ties in the same way is only tested.
+- **Searching further.** Planning from any plan's order, with any number of tries, never gives more states than that plan has, and is accepted if those are within the limit.
 - **The search.** It makes exactly `order_tries` tries, however long the code, and returns the best order that it met, by its own estimate of the states. That the estimate is good and that the tries get anywhere is only tested.
 - **The limit on counting.** A count is refused just if `counting_bytes()` is over `max_bytes`. The error holds those two numbers, and comes before any layer of counts is made.
 - **Counting memory.** A count works in two tables, each the size of its largest layer of counts. Together they have exactly `counting_bytes()` bytes, for a code of any dimension. Working out that figure never allocates or overflows.

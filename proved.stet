@@ -169,3 +169,13 @@ pub fn plan_again(code: Code, saved: Plan, max_states: StateLimit) -> Plan
 
   code.plan_from(saved.order(), Options { max_states, order_tries: 0 })
 }
+
+// Searching on from any plan's order never gets its code refused, or gives it more states.
+pub fn search_further(code: Code, best: Plan, options: Options) -> Plan
+    fails OrderError | TooManyStates {
+  proved require best.is_of(code)
+  claim if best.states <= options.max_states { succeeds }
+  claim if succeeds { result.states <= best.states }
+
+  code.plan_from(best.order(), options)
+}

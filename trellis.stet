@@ -391,6 +391,14 @@ pub fn Code.plan_from(self, order: [Int], options: Options = Options {}) -> Plan
   claim if succeeds { result.is_of(self) }
   claim if succeeds { identical(result.encoder, @encoder) }
 
+  // However many tries are spent from a plan's order, they never do worse than that plan.
+  claim every saved: Plan {
+    if saved.is_of(self) and order_of(saved.checks.columns) == order {
+      (if saved.states <= options.max_states { succeeds })
+        and if succeeds { result.states <= saved.states }
+    }
+  }
+
   // With no tries, any plan of this code comes back from its order.
   claim if options.order_tries == 0 {
     every saved: Plan {

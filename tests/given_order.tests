@@ -121,6 +121,18 @@ test "the tries are spent as they would be if the columns were in the given orde
     == if own.states < reached.states { own.order() } else { reached.order().map(at => order[at]) }
 }
 
+test "more tries can do worse, but not from the best order so far" {
+  set_time_limit(120s)
+  code = Code.new(codes.cyclic(63, 0x1db2777))
+  max_states = 10_000_000
+  best = code.plan(Options { max_states, order_tries: 50_000 })
+  expect best.states == 9_193_982
+
+  longer = Options { max_states, order_tries: 100_000 }
+  expect code.plan(longer) fails TooManyStates { needed: nat(20_213_758), max_states }
+  expect code.plan_from(best.order(), longer).states <= best.states
+}
+
 test "words and counts are in the order of the columns, whatever order is given" (seed: Int) {
   matrix = model.small_matrix(seed)
   var rng = random.stream(seed, 1)
