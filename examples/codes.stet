@@ -32,6 +32,12 @@ pub fn shifts(length: Size, pattern: [u8]) -> Matrix {
   )
 }
 
+// A generator matrix that sends two bits for each one of the message. Row i has this pattern,
+// starting at 2i.
+pub fn convolutional(length: Size, pattern: [u8]) -> Matrix {
+  shifts(length, pattern).chunks(2).map(pair => pair[0])
+}
+
 // A generator matrix of the convolutional code (7, 5), with one output stream after the other.
 pub fn two_streams(dimension: Size) -> Matrix {
   stream = dimension + 2

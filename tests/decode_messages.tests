@@ -35,6 +35,20 @@ test "the Golay code gets its message back through three errors" {
   expect decoded.runner_up?.message == bits("000100100100") and decoded.runner_up?.score == 140
 }
 
+test "a convolutional code of 1,000 bits gets its message back through two errors" {
+  set_time_limit(120s)
+  code = Code.from_generator(codes.convolutional(1000, bits("11010011111011")))
+  message = List.filled_by(494, at => u8(Int(at is 0 | 1 | 493)))
+  word = bits("1110011100010111" + "0".repeat(970) + "11010011111011")
+  expect code.encode(message) == word and code.read_message(word) == message
+
+  var confidences = word.map(bit => 5 - 10 * i32(bit))
+  for at in [3, 500] { confidences[at] = -confidences[at] }
+  decoded = decode(code, confidences)
+  expect decoded.best == MessageCandidate { message, word, score: 4980 }
+  expect decoded.runner_up?.score == 4900
+}
+
 test "at dimension 0, there's the empty message and no runner-up" {
   expect decode(Code.parse("10\n01"), [-3, 1])
     == DecodedMessages { best: candidate("", "00", -2), runner_up: none }
