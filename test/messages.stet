@@ -6,7 +6,7 @@ import trellis { Code }
 import ../examples/codes
 
 const words_per_round = 32
-const rounds = 200
+const rounds = 100
 
 data TooSlow { codes: List<Text> }
 
@@ -27,8 +27,7 @@ fn time_of<E>(call: fn(Size) -> Bool fails E) -> Int fails E {
 fn measure(code: Code) -> Times {
   var graph = code.plan().build(), rng = random.new(1), all = List<Times>()
   for _ in 0..rounds {
-    messages =
-      List.filled_by(words_per_round, _ => List.filled_by(code.dimension(), _ => u8(rng.below(2))))
+    messages = List.filled_by(words_per_round, _ => random_bits(edit rng, code.dimension()))
     words = messages.map(message => code.encode(message))
     received = words.map(word => word.map(bit => i32(rng.between(1, 99) * (1 - 2 * Int(bit)))))
     all.push(Times {
@@ -53,16 +52,58 @@ fn least(all: [Times], time: fn(Times) -> Int) -> Int {
   all.map(times => time(times)).min() else panic("there's at least one round")
 }
 
+// A convolutional code with 64 states in a layer, and a block code with 8 dense checks.
+fn draw_codes(edit rng: random.Rng) -> List<Code> {
+  pattern = concat([[1, 1], random_bits(edit rng, 10), [1, 1]])
+  length = rng.between(128, 500)
+  [
+    Code.from_generator(codes.convolutional(2 * rng.between(100, 600), pattern)),
+    Code.new(List.filled_by(8, _ => random_bits(edit rng, length))),
+  ]
+}
+
+// The same words, with each kind of message that a code can have.
+fn forms_of(code: Code, edit rng: random.Rng) -> List<(Text, Code)> {
+  var dense = code.generator()
+  for _ in 0..20 * dense.size {
+    (from, to) = (rng.below(dense.size), rng.below(dense.size))
+    if from != to {
+      dense[to] = List.filled_by(code.length(), at => dense[to][at] ^ dense[from][at])
+    }
+  }
+
+  var order = List.filled_by(code.length(), at => at)
+  rng.shuffle(edit order)
+  shuffled = Code.new(code.check_matrix().map(row => order.map(at => row[at])))
+  positions = shuffled.message_positions() else panic("a code that's made from checks has them")
+  [
+    ("from a dense generator", Code.from_generator(dense)),
+    ("from its checks", Code.new(code.check_matrix())),
+    ("with scattered positions", code.with_message_positions(positions.map(at => order[at]))),
+  ]
+}
+
+fn random_bits(edit rng: random.Rng, count: Size) -> List<u8> {
+  List.filled_by(count, _ => u8(rng.below(2)))
+}
+
 fn main() {
   convolutional =
     Code.from_generator(codes.convolutional(1000, [1, 1, 0, 1, 0, 0, 1, 1, 1, 1, 1, 0, 1, 1]))
   hamming = Code.new(codes.hamming(8))
-  cases: List<(Text, Code)> = [
+  var cases: List<(Text, Code)> = [
     ("convolutional, from its generator", convolutional),
     ("convolutional, from its checks", Code.new(convolutional.check_matrix())),
     ("Hamming (255, 247), from its generator", Code.from_generator(hamming.generator())),
     ("Hamming (255, 247), from its checks", hamming),
   ]
+
+  var rng = random.new(2)
+  for code in draw_codes(edit rng) + draw_codes(edit rng) {
+    for (form, each) in forms_of(code, edit rng) {
+      cases.push(("a drawn ({code.length()}, {code.dimension()}) code, {form}", each))
+    }
+  }
 
   var slow = List<Text>()
   for (name, code) in cases {
