@@ -132,11 +132,20 @@ These are from examples/bench.stet, on one core of an x86-64 processor with AVX2
 | BCH (63, 45) | 344,318 | 10 ms | 37 µs | 5 ms |
 | BCH (127, 113) | 789,214 | 18 ms | 74 µs | 145 ms |
 
+Messages cost little beside decoding. These are microseconds for each word, from test/messages.stet. The convolutional code is the usual (171, 133), on 1,000 bits.
+
+| Code | Made from | Decode | Decode to messages | Encode | Read |
+|-|-|-:|-:|-:|-:|
+| Convolutional | generator | 27 | 33 | 3.5 | 6.3 |
+| The same | checks | 27 | 27 | 2.9 | 3.2 |
+| Hamming (255, 247) | generator | 6.3 | 9.1 | 1.3 | 2.6 |
+| The same | checks | 6.3 | 6.5 | 0.2 | 0.3 |
+
 A trellis of 3.2 billion states took 10 seconds to build and decode once, in the 12 GiB that its plan gave.
 
 A million tries on BCH (63, 39) take over a second, and planning from the order that they found takes 0.05 ms. `plan_from` reduces the checks again, which can take time that grows with the cube of the length: about 4 seconds for the repetition code of 12,000 bits in a random order.
 
-Encoding or reading a CRC-8 frame of 12,008 bits takes about 0.2 ms. But a code that's made from a generator finds a word's message in time that grows with the size of that generator, which is half a second for the same frame. Converting between the two matrices can take time that grows with the cube of the length: about 6 seconds to make the repetition code of 12,000 bits from its generator, and 7 for `generator()` on 2,000 dense checks of 4,000 bits.
+Encoding and reading take time that grows with the length times the number of checks, or times the dimension for a code that's made from a generator. A CRC-8 frame of 12,008 bits takes about 0.01 ms for either. Made from its generator, it takes 0.7 ms to encode and 3.5 ms to read. Converting between the two matrices can take time that grows with the cube of the length: about 6 seconds to make the repetition code of 12,000 bits from its generator, and 0.06 for `generator()` on 2,000 dense checks of 4,000 bits.
 
 ## What's proved
 These hold for any code that `Code.new` or `Code.from_generator` accepts, with any options and any confidences. proved.stet states the main ones as calls that a user would make, against your own matrix and in your own bit order. internal/words.stet defines a codeword, a sum of rows, a score and a weight.
@@ -160,7 +169,7 @@ These hold for any code that `Code.new` or `Code.from_generator` accepts, with a
 - **Refusals.** `Code.new` refuses just a matrix that's empty, uneven or not all bits. `decode` refuses just a wrong number of confidences or too large a total. `encode` refuses just a wrong length or a value that isn't a bit, and `read_message` just what isn't a codeword.
 - **No endless loops.** Making a code from rows, choosing its positions, getting its matrices, encoding, reading, planning, building, decoding and counting never loop forever. How long they take isn't proved.
 
-The proofs rely on the claims of Stet's `bitset` and `big`, and these rules share three gaps:
+The proofs rely on Stet's `bitset` and `big`, and these rules share three gaps:
 
 - **Other refusals.** Nothing proves that `from_generator`, `with_message_positions` and `decode_messages` accept all that they should. That's only tested.
 - **Other memory.** The proofs give the sizes of the tables. That nothing else large is allocated, even by a plan that's refused, is only tested.
@@ -172,6 +181,7 @@ The proofs rely on the claims of Stet's `bitset` and `big`, and these rules shar
 - **That `decode_messages` accepts and refuses what `decode` does.** Both are run on generated codes of up to 10 bits, and each of the two refusals is tested by an example.
 - **That choosing positions changes no plan, count or decoded word,** even in a tie, is tested on the same codes. The proofs only say that the checks, which those come from, are unchanged.
 - **That a saved order decodes to the same words in a tie** is tested on generated codes of up to 30 bits, with erased and hard bits, and with every bit erased on BCH (63, 45) and a code of 2,200 bits. The proofs only say that both plans find two best words.
+- **That messages cost little.** The built program times the four codes in the second table above, and drawn convolutional and block codes as dense generators, as checks and with scattered positions. On each, encoding or reading takes no longer than decoding, and decoding to messages at most three times as long.
 - **That a long code stays small.** The CRC-8 code of 12,008 bits is measured to ask the heap for under 4 MiB in all. The built program sends a frame of a million bits and plans it from a given order, in at most 256 bytes for each, and gets the CRC that a shift register does. Planning and building are measured not to copy a generator.
 - **How good the order is.** By default the search finds the best order of the Golay code and of shuffled Reed-Muller codes of 32 and 64 bits, and gets the two BCH codes above down to the states in the table. It also finds orders that fit for interleaved codes of 600 and 12,060 bits, and with 100,000 tries for one of 2,200.
 - **What's really allocated.** On four codes, whose counts take one to three machine words, the bytes that `build` and `count_by_weight` ask of the heap are those that the plan gave, plus at most 192 for each bit of the code. Counting is also measured at eight dimensions from 191 to 2,048, where it takes `counting_bytes()` and room for its results. Decoding is measured to allocate only its two words, a plan or its refusal to allocate no states, and a refused count to allocate nothing.

@@ -4,6 +4,7 @@ part proofs/parities
 
 import bitset { BitSet }
 import ./checks { Checks, is_in, is_odd, meets, order_of }
+import ./packed { PackedWord }
 import ./words { has_one, is_word }
 
 // A check, and the bit of it that's set or cleared to meet it.
@@ -97,21 +98,47 @@ pub fn fill_in(parities: [Parity], edit word: [u8]) {
   proved require can_fill_in(parities, word.size) and is_word(word, word.size)
   claim word == filled_in(parities, old word) and is_completion(word, old word, parities)
 
-  var unmet = List.filled(parities.size, false)
+  proof filling_in_meets_all(parities, word)
+  start = fill_in_while_sparse(parities, edit word)
+  if start == parities.size { return }
+  var packed = PackedWord.new(word)
+  for done in start..parities.size {
+    invariant word == filled_in(parities[..done], old word) and packed.word == word
+
+    // Half of the checks are unmet, so a branch here would often be mispredicted.
+    change = packed.parity(parities[done].check)
+    word[parities[done].bit] ^= change
+    packed.add(parities[done].bit, change)
+  }
+}
+
+// While a word has only a few ones, as a generator's rows often do, it's quicker to look each of
+// them up in a check than to go through the check's limbs. Returns how many checks that met.
+fn fill_in_while_sparse(parities: [Parity], edit word: [u8]) -> Size {
+  proved require can_fill_in(parities, word.size) and is_word(word, word.size)
+  claim result <= parities.size and word == filled_in(parities[..result], old word)
+  claim is_word(word, word.size)
+
+  // The two ways take about as long at this many ones.
+  few = 4 + word.size / 256
+  var ones = List<Size>()
   for at, bit in word {
-    invariant every index, parity in parities {
-      unmet[index] == is_odd(parity.check, word, range_list(0, at))
+    invariant every parity in parities {
+      is_odd_at(parity.check, ones) == is_odd(parity.check, word, range_list(0, at))
     }
 
-    if bit == 1 { note_flip(parities, edit unmet, at) }
+    if bit == 1 {
+      if ones.size == few { return 0 }
+      ones.push(at)
+    }
   }
 
-  proof filling_in_meets_all(parities, word)
   for done, parity in parities {
     invariant word == filled_in(parities[..done], old word) and is_word(word, word.size)
-    invariant every index, each in parities { unmet[index] != meets(word, each.check) }
+    invariant every each in parities { is_odd_at(each.check, ones) != meets(word, each.check) }
 
-    if unmet[done] {
+    if ones.count(at => parity.check.has(at)) % 2 == 1 {
+      if ones.size == few { return done }
       prove every each in parities {
         meets(flipped(word, parity.bit), each.check)
           == (meets(word, each.check) != each.check.has(parity.bit))
@@ -120,16 +147,11 @@ pub fn fill_in(parities: [Parity], edit word: [u8]) {
       }
 
       word[parity.bit] = 1 - word[parity.bit]
-      note_flip(parities, edit unmet, parity.bit)
+      ones.push(parity.bit)
     }
   }
+
+  parities.size
 }
 
-fn note_flip(parities: [Parity], edit unmet: [Bool], bit: Size) {
-  proved require unmet.size == parities.size
-  claim every index, parity in parities {
-    unmet[index] == ((old unmet)[index] != parity.check.has(bit))
-  }
-
-  for index, parity in parities { unmet[index] = unmet[index] != parity.check.has(bit) }
-}
+spec fn is_odd_at(check: BitSet, ones: [Size]) -> Bool { ones.count(at => check.has(at)) % 2 == 1 }

@@ -42,6 +42,24 @@ test "a code of several machine words encodes and reads" (seed: Int) {
   expect Code.new(matrix).read_message(word) == word[..height + middle]
 }
 
+// A word with few ones is worked out in another way, until it gains too many.
+test "a message with any number of ones has its word, at any length" (seed: Int) {
+  var rng = random.new(seed)
+  length = 64 * rng.between(1, 3) + rng.between(-1, 1)
+  matrix = model.random_matrix(edit rng, rng.between(1, 40), length, [0.02, 0.1, 0.5][rng.below(3)])
+  code = Code.new(matrix)
+  (positions, generator) =
+    (code.message_positions() else panic("it's from checks"), code.generator())
+  by_rows = Code.from_generator(generator)
+  var message = List.filled(code.dimension(), u8(0))
+  for _ in 0..10 {
+    word = code.encode(message)
+    expect model.is_codeword(matrix, word) and model.bits_at(word, positions) == message
+    expect code.read_message(word) == message and by_rows.read_message(word) == message
+    message[rng.below(message.size)] = 1
+  }
+}
+
 test "at dimension 0, the empty message has the zero word" {
   code = Code.parse("10\n01")
   expect code.dimension() == 0 and code.message_positions() == List<Size>()
