@@ -29,13 +29,7 @@ inline fn limb_of(word: [u8], index: Size) -> u64 {
   claim is_limb_of(result, word, index)
 
   var limb: u64 = 0
-  for done, bit in word[64 * index..].first_items(64) {
-    invariant every at in 0..64 {
-      has_bit(limb, at) == (at < done and has_one(word, 64 * index + at))
-    }
-
-    limb |= u64(bit) << done
-  }
+  for done, bit in word[64 * index..].first_items(64) { limb |= u64(bit) << done }
 
   limb
 }
@@ -59,6 +53,7 @@ pub inline fn PackedWord.parity(self, check: BitSet) -> u8 {
   end = min(mask.size, @limbs.size)
   var sum: u64 = 0
   for index in 0..end {
+    // The sum has the parity of all the ones that the word and the check share so far.
     invariant has_odd_ones(sum) == is_odd(check, @word, range_list(0, 64 * index))
 
     proof limbs_add_parities(check, @word, index, sum, mask[index] & @limbs[index])

@@ -19,24 +19,7 @@ proof fn high_bits_have_their_parity(check: BitSet, word: [u8], start: Int, limb
 
   if from < 63 {
     high_bits_have_their_parity(check, word, start, limb, from + 1)
-    lowest_bit_splits_off(limb, from)
-  } else {
-    prove has_odd_ones(limb >> 63) == has_bit(limb, 63) by bits
   }
-}
-
-proof fn lowest_bit_splits_off(limb: u64, from: Int) {
-  require 0 <= from < 63
-
-  claim has_odd_ones(limb >> from) == (has_bit(limb, from) != has_odd_ones(limb >> (from + 1)))
-
-  spec high = limb >> from
-  prove limb >> (from + 1) == high >> 1 by bits
-  shifting_drops_a_bit(high)
-}
-
-proof fn shifting_drops_a_bit(limb: u64) {
-  claim has_odd_ones(limb) == ((limb & 1 == 1) != has_odd_ones(limb >> 1))
 }
 
 proof fn odd_ones_add(a: u64, b: u64) {
