@@ -25,7 +25,6 @@ None.
 - When words tie, any of them may be the best, the choice needn't be fair, and the runner-up is a different word with the same score. The same code and confidences always give the same answer in plans that have the same order, but another order may break a tie another way.
 - On the convolutional code (171, 133) of 1,000 bits and on Hamming (255, 247), made from either matrix, encoding or reading a word takes no longer than decoding it, and decoding to messages at most three times as long.
 - The search for an order has a fixed seed. It runs before `max_states` is applied, so that limit never changes which order is found.
-- The tries are spent from the order that I give, and never from that of my columns as well. If my columns' order has fewer states than the order that they reach, the plan is in my columns' order. In a tie, it keeps the order that was reached.
 - An order that I give must list each column once. It's refused for its size first, then for the first listed column that's outside the word or repeated, and only then for its states. A negative column is outside the word.
 - Two plans of a code that have the same order have the same graph, but `next` may number a layer's states differently in each.
 - A matrix needs at least one row and one column. For a code with no checks, give a row of zeros. A generator needs a row too, so a code of dimension 0 can only be made from checks.

@@ -112,7 +112,7 @@ With the same limit, the second plan is always accepted, and never has more stat
 - **Words and confidences are always in the order of your matrix's columns.** A word, such as `decoded.best.word`, is a list of bytes that are 0 or 1.
 - **A message** is such a list too. Its word is the sum, mod 2, of the generator's rows where it has a 1. Encoding and reading need no plan, so they work on a code whose trellis would be refused.
 - **Message positions** are your columns, counted from 0. A code that's made from checks takes each one from the left, unless its bit is fixed by those already taken.
-- **An order** lists each of your columns once, counted from 0, as the trellis reads them. `plan` starts from the order of your columns, and `plan_from` from the one that you give. Each leaves its starting order only for one with fewer states. If the order of your columns has fewer than the one that `plan_from` reaches, it plans in that, so giving an order never costs more states than your columns' order does.
+- **An order** lists each of your columns once, counted from 0, as the trellis reads them. `plan` starts from the order of your columns, and `plan_from` from the one that you give. Each leaves its starting order only for one with fewer states. If the order of your columns has fewer than the one that `plan_from` reaches, it plans in that, and in a tie it keeps the one that it reached. So no plan has more states than your columns' order.
 - **A long code with few checks stays small.** Making a CRC-8 code of 12,008 bits from its checks, choosing its positions, encoding and reading take under 4 MiB together. Only `generator()` grows with the square of the length, at a byte for each entry. A code that's made from a generator keeps your rows and works out all of its checks, so it does grow that way.
 - **A score** adds the confidences of a word's zeros and subtracts those of its ones. If they're proportional to log-likelihood ratios, the best word is the most likely one. Give 0 for an erased bit.
 - **Confidences are integers,** of type `i32`, so scores are exact. Scale and round floats, as the demo does. `decode` refuses a word whose confidences' magnitudes add up to more than 2^31 - 1.

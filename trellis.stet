@@ -265,7 +265,7 @@ pub type StateLimit = sizes.StateLimit
 pub data Options {
   // The most states that the trellis may have, in all of its layers together.
   max_states: StateLimit = 1 << 22,
-  // How many changes of bit order to try. With 0, the trellis keeps the order that it starts in.
+  // How many changes of bit order to try. With 0, there's no search.
   order_tries: Size = 20_000,
 }
 
