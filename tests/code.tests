@@ -1,5 +1,6 @@
 import random
 import trellis { Code, MatrixError }
+import ./helpers { rows }
 import ./model
 
 test "a code has just the words that meet every check" (seed: Int) {
@@ -83,6 +84,20 @@ test "a bad matrix is refused, with the place that's wrong" {
   expect Code.parse("101\n\n10") fails :uneven_row(2)
   expect Code.parse("101\n1 x 1") fails :not_a_bit(2, 2)
   expect Code.new([[0, 1, 2]]) fails :not_a_bit(1, 3)
+}
+
+test "text is read to its end before its rows are compared, and lists are judged row by row" {
+  text = "101\n10\n1x1"
+  expect Code.parse(text) fails error and "{error}" == "row 3, column 2 isn't 0 or 1"
+  expect Code.parse_generator(text) fails error and "{error}" == "row 3, column 2 isn't 0 or 1"
+
+  (matrix, refusal) = each(
+    (rows("101 10 121"), "row 2 isn't as long as the first row"),
+    (rows("101 12"), "row 2, column 2 isn't 0 or 1"),
+  )
+
+  expect Code.new(matrix) fails error and "{error}" == refusal
+  expect Code.from_generator(matrix) fails error and "{error}" == refusal
 }
 
 test "a matrix's errors are worded for the person who typed it" {

@@ -70,6 +70,42 @@ test "a given order gives way to the order of the columns if that's better, but 
   expect tied.order() == [6, 5, 4, 3, 2, 1, 0] and tied.states == 26
 }
 
+test "a plan that falls back on the order of the columns keeps the code's message positions" {
+  code = hamming().with_message_positions([6, 0, 5, 2])
+  var graph = code.plan_from([6, 5, 4, 1, 2, 3, 0], no_tries).build()
+  expect graph.plan.order() == columns_in_order(7)
+
+  decoded = graph.decode_messages([3, -8, -2, 6, 1, -7, 4])
+  expect "{decoded.best}" == "0011 (word 0110110, score 29)"
+  expect decoded.runner_up is some(second) and "{second}" == "0010 (word 0101010, score 15)"
+}
+
+test "a code with no checks keeps the order that's given, since every order ties" {
+  var graph = Code.parse("000").plan_from([2, 0, 1]).build()
+  expect graph.plan.order() == [2, 0, 1] and graph.plan.states == 4
+  expect graph.count_by_weight() == [1, 3, 3, 1].map(count => nat(count))
+
+  decoded = graph.decode([3, -1, 2])
+  expect "{decoded.best}" == "010 (score 6)"
+  expect decoded.runner_up is some(second) and "{second}" == "000 (score 4)"
+}
+
+test "a code of dimension 0 takes no message positions, and keeps the order that's given" {
+  code = Code.parse("10\n01")
+  plan = each(code, code.with_message_positions([])).plan_from([1, 0], no_tries)
+  expect plan.order() == [1, 0] and plan.states == 3
+  expect plan.build().count_by_weight() == [1, 0, 0].map(count => nat(count))
+}
+
+test "orders are compared exactly, even if no integer could hold their states" {
+  var order = columns_in_order(200)
+  order.swap(99, 100)
+
+  // That's 9 * 2^98 - 2, where the order of the columns needs 12 * 2^98 - 2.
+  expect sent_twice(100).plan_from(order, no_tries) fails TooManyStates(error)
+    and "{error.needed}" == "2852213850513516153367582212094"
+}
+
 // This order has 638 states, and three tries from it reach 422.
 test "the order of the columns is compared with the one that the tries reach" {
   order: List<Int> = [15, 9, 5, 4, 7, 3, 2, 6, 12, 13, 1, 10, 14, 11, 0, 8]
@@ -166,4 +202,6 @@ test "a refusal says what was wrong with the order" {
   expect "{OrderError.wrong_count(3, 7)}" == "the order lists 3 columns, but needs 7"
   expect "{OrderError.outside(-1)}" == "column -1 in the order is outside the word"
   expect "{OrderError.repeated(3)}" == "column 3 in the order is repeated"
+  expect hamming().plan_from([0]) fails error
+    and "{error}" == "the order lists 1 column, but needs 7"
 }

@@ -1,5 +1,6 @@
 import random
 import trellis { Code, EncodeError, Options, ReadError, TooManyStates }
+import ../examples/codes
 import ./helpers { bits, demo_code, hamming, sent_twice }
 import ./model
 
@@ -60,6 +61,28 @@ test "a message with any number of ones has its word, at any length" (seed: Int)
   }
 }
 
+fn with_ones_at(ones: [Size], length: Size) -> List<u8> {
+  List.filled_by(length, at => u8(Int(ones.has(at))))
+}
+
+// At this length, five ones are few. These messages start with five, six and seven.
+test "a long Hamming code has the same words on both sides of having few ones" {
+  by_checks = Code.new(codes.hamming(9))
+  by_rows = Code.from_generator(by_checks.generator())
+  cases: List<(List<Size>, List<Size>)> = [
+    ([0, 1, 2, 3, 4], [509, 510]),
+    ([0, 1, 2, 3, 4, 5], [506, 508, 509, 510]),
+    ([0, 1, 2, 3, 4, 5, 6], []),
+  ]
+
+  for (ones, parity_ones) in cases {
+    (message, word) = (with_ones_at(ones, 502), with_ones_at(ones + parity_ones, 511))
+    for code in [by_checks, by_rows] {
+      expect code.encode(message) == word and code.read_message(word) == message
+    }
+  }
+}
+
 test "at dimension 0, the empty message has the zero word" {
   code = Code.parse("10\n01")
   expect code.dimension() == 0 and code.message_positions() == List<Size>()
@@ -94,4 +117,5 @@ test "a refusal says what was wrong with the message or the word" {
   expect "{ReadError.wrong_length(1, 7)}" == "the word has 1 bit, but needs 7"
   expect "{ReadError.not_a_bit(5)}" == "position 5 of the word isn't 0 or 1"
   expect "{ReadError.not_a_codeword}" == "the word isn't a codeword"
+  expect hamming().encode([1]) fails error and "{error}" == "the message has 1 bit, but needs 4"
 }

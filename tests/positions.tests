@@ -109,4 +109,6 @@ test "a refusal says what was wrong with the positions" {
   expect "{PositionError.outside(7)}" == "position 7 is outside the word"
   expect "{PositionError.repeated(0)}" == "position 0 is repeated"
   expect "{PositionError.fixed(3)}" == "position 3 is fixed by those listed before it"
+  expect hamming().with_message_positions([0]) fails error
+    and "{error}" == "got 1 position for a code that needs 4"
 }
