@@ -1,10 +1,11 @@
 import random
+import ../tests/draw
 import ../tests/model
 
 test "in any order and after any swaps, the checks are for the same code and the trellis is minimal" (
   seed: Int,
 ) {
-  matrix = model.small_matrix(seed)
+  matrix = draw.small_matrix(seed)
   length = matrix[0].size
   var order: List<Size> = List.filled_by(length, bit => bit), rng = random.stream(seed, 1)
   if each(false, true) { rng.shuffle(edit order) }

@@ -1,6 +1,7 @@
 import bitset { BitSet }
 import random
 import ./checks
+import ../tests/draw
 import ../tests/model
 
 // Follows a word's edges, and says whether they reach the end. Each is also followed backward.
@@ -21,14 +22,14 @@ test "layers of 24 to 31 slots have a path for each codeword, and none for a wor
 ) {
   var rng = random.new(seed)
   height = each(24, 25, 28, 30, 31)
-  matrix = model.wide_matrix(edit rng, height, 6)
+  matrix = draw.wide_matrix(edit rng, height, 6)
   length = matrix[0].size
   bits: List<Size> = List.filled_by(length, at => at)
   rows = matrix.map(row => BitSet.of(bits.filter(at => row[at] == 1)))
   sections = from_checks(checks.reduce(checks.own_order(length), rows))
   expect sections.map(section => section.width).max() == height
 
-  var word = model.random_wide_codeword(edit rng, matrix)
+  var word = draw.random_wide_codeword(edit rng, matrix)
   expect model.is_codeword(matrix, word) and has_edges_for(sections, word)
   for at in bits {
     word[at] ^= 1

@@ -1,10 +1,11 @@
 import random
 import trellis { Code, MatrixError }
+import ./draw
 import ./helpers { rows }
 import ./model
 
 test "a code has just the words that meet every check" (seed: Int) {
-  matrix = model.small_matrix(seed)
+  matrix = draw.small_matrix(seed)
   code = Code.new(matrix)
   codewords = model.codewords(matrix)
   expect code.length() == matrix[0].size
@@ -15,11 +16,11 @@ test "a code has just the words that meet every check" (seed: Int) {
 test "a code of several machine words has its codewords, and no word near one" (seed: Int) {
   var rng = random.new(seed)
   (height, middle) = (rng.between(1, 40), rng.between(0, 120))
-  matrix = model.wide_matrix(edit rng, height, middle)
+  matrix = draw.wide_matrix(edit rng, height, middle)
   code = Code.new(matrix)
   expect code.dimension() == height + middle
 
-  var word = model.random_wide_codeword(edit rng, matrix)
+  var word = draw.random_wide_codeword(edit rng, matrix)
   expect code.has(word)
   for _ in 0..4 {
     word[rng.below(word.size)] ^= 1
@@ -28,7 +29,7 @@ test "a code of several machine words has its codewords, and no word near one" (
 }
 
 test "a matrix that's written out as text reads back as the same code" (seed: Int) {
-  matrix = model.small_matrix(seed)
+  matrix = draw.small_matrix(seed)
   var text = "", rng = random.stream(seed, 1)
   for row in matrix {
     for bit in row { text.add("{bit}" + ["", " ", "\t"][rng.below(3)]) }

@@ -1,13 +1,14 @@
 import big { Nat }
 import trellis { Candidate, Code, Options, TooManyBytes }
 import ../examples/codes
+import ./draw
 import ./helpers { build, nat, sent_twice }
 import ./model
 
 const own_order = Options { order_tries: 0 }
 
 test "a count is refused just under its need, and then made at it" (seed: Int) {
-  matrix = model.small_matrix(seed)
+  matrix = draw.small_matrix(seed)
   graph = build(matrix)
   needed = graph.plan.counting_bytes()
   refusal = TooManyBytes { needed, max_bytes: needed - 1 }

@@ -1,14 +1,9 @@
 import random
 import trellis { Candidate, Code, DecodeError, Decoded }
-import ../examples/codes
+import ../examples/codes { Matrix }
+import ./draw
 import ./helpers { build }
-import ./model { Matrix }
-
-// A small range gives many ties and erasures, and the largest comes near the limit.
-fn random_confidences(edit rng: random.Rng, length: Size) -> List<i32> {
-  most = [1, 5, 1000, trellis.max_total_confidence / length][rng.below(4)]
-  List.filled_by(length, _ => i32(rng.between(-most, most)))
-}
+import ./model
 
 fn expect_best_two(decoded: Decoded, matrix: Matrix, confidences: [i32], scores: [Int]) {
   var found: List<Candidate> = [decoded.best]
@@ -26,10 +21,10 @@ fn expect_best_two(decoded: Decoded, matrix: Matrix, confidences: [i32], scores:
 }
 
 test "the two words are the best two of all the codewords" (seed: Int) {
-  matrix = model.small_matrix(seed)
+  matrix = draw.small_matrix(seed)
   var graph = build(matrix), rng = random.stream(seed, 1)
   for _ in 0..4 {
-    confidences = random_confidences(edit rng, matrix[0].size)
+    confidences = draw.random_confidences(edit rng, matrix[0].size)
     scores = model.two_best_scores(matrix, confidences)
     expect_best_two(graph.decode(confidences), matrix, confidences, scores)
   }
@@ -38,8 +33,8 @@ test "the two words are the best two of all the codewords" (seed: Int) {
 test "longer and wider codes agree with a plain decoder" (seed: Int) {
   var rng = random.new(seed)
   matrix =
-    model.random_matrix(edit rng, rng.between(4, 8), rng.between(12, 80), 0.1 + rng.float() / 2.0)
-  confidences = random_confidences(edit rng, matrix[0].size)
+    draw.random_matrix(edit rng, rng.between(4, 8), rng.between(12, 80), 0.1 + rng.float() / 2.0)
+  confidences = draw.random_confidences(edit rng, matrix[0].size)
   var graph = build(matrix)
   scores = model.two_best_scores_by_syndrome(matrix, confidences)
   expect_best_two(graph.decode(confidences), matrix, confidences, scores)

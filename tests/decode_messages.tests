@@ -1,6 +1,7 @@
 import random
 import trellis { Code, DecodedMessages, MessageCandidate, Options }
 import ../examples/codes
+import ./draw
 import ./helpers { bits, hamming }
 import ./model
 
@@ -57,11 +58,11 @@ test "at dimension 0, there's the empty message and no runner-up" {
 test "the words and scores are those of plain decoding, and each message is its word's" (
   seed: Int,
 ) {
-  generator = model.small_generator(seed)
+  generator = draw.small_generator(seed)
   length = generator[0].size
   var rng = random.stream(seed, 1)
   positions =
-    model.free_positions(model.sums(generator, length), model.random_order(edit rng, length))
+    model.free_positions(model.sums(generator, length), draw.random_order(edit rng, length))
   by_rows = Code.from_generator(generator)
   code = each(by_rows, by_rows.with_message_positions(positions), Code.new(by_rows.check_matrix()))
 

@@ -1,8 +1,9 @@
 import random
 import trellis { Code, DependentRow, Options, TooManyStates }
-import ../examples/codes
+import ../examples/codes { Matrix }
+import ./draw
 import ./helpers { bits, nat, rows }
-import ./model { Matrix }
+import ./model
 
 test "the Golay code encodes by the rows that it's made from" {
   generator = codes.shifts(23, bits("101011100011"))
@@ -51,7 +52,7 @@ test "a generator has the same forms and errors as a check matrix" {
 fn is_sum_of(row: List<u8>, earlier: [List<u8>]) -> Bool { model.sums(earlier, row.size).has(row) }
 
 test "the first row that adds no words is the one that's refused" (seed: Int) {
-  matrix = model.small_matrix(seed)
+  matrix = draw.small_matrix(seed)
   for index, row in matrix {
     if is_sum_of(row, matrix[..index]) {
       expect Code.from_generator(matrix) fails DependentRow { row: index + 1 }
@@ -63,7 +64,7 @@ test "the first row that adds no words is the one that's refused" (seed: Int) {
 }
 
 test "a code has just the sums of its rows, each with its own message" (seed: Int) {
-  generator = model.small_generator(seed)
+  generator = draw.small_generator(seed)
   code = Code.from_generator(generator)
   length = generator[0].size
   expect code.length() == length and code.dimension() == generator.size
@@ -83,7 +84,7 @@ test "a code has just the sums of its rows, each with its own message" (seed: In
 
 test "a generator of several machine words encodes and reads" (seed: Int) {
   var rng = random.new(seed)
-  var generator: Matrix = model.wide_matrix(edit rng, rng.between(2, 70), rng.between(0, 60))
+  var generator: Matrix = draw.wide_matrix(edit rng, rng.between(2, 70), rng.between(0, 60))
   for index in 1..generator.size {
     earlier = generator[rng.below(index)]
     for at, bit in earlier { generator[index][at] ^= bit }
@@ -101,7 +102,7 @@ test "a generator whose plan is refused still encodes and reads" {
   expect code.plan(Options { order_tries: 0 }) fails TooManyStates { .. }
 
   var rng = random.new(1)
-  for message in model.random_matrix(edit rng, 4, 300, 0.5) {
+  for message in draw.random_matrix(edit rng, 4, 300, 0.5) {
     expect code.encode(message) == message + message
     expect code.read_message(message + message) == message
   }

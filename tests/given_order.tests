@@ -1,6 +1,7 @@
 import random
 import trellis { Code, Options, OrderError, TooManyStates }
 import ../examples/codes
+import ./draw
 import ./helpers { bits, demo_code, hamming, nat, rows, sent_twice }
 import ./model
 
@@ -124,9 +125,9 @@ test "the order of the columns is compared with the one that the tries reach" {
 test "no plan has more states than the given order or that of the columns, or is refused for more" (
   seed: Int,
 ) {
-  matrix = model.small_matrix(seed)
+  matrix = draw.small_matrix(seed)
   var rng = random.stream(seed, 1)
-  order = model.random_order(edit rng, matrix[0].size)
+  order = draw.random_order(edit rng, matrix[0].size)
   in_given_order = model.fewest_states_by_layer(matrix, order).sum()
   in_own_order = model.fewest_states_by_layer(matrix, columns_in_order(order.size)).sum()
   options = Options { max_states: min(in_given_order, in_own_order), order_tries: each(0, 3, 100) }
@@ -148,8 +149,8 @@ test "no plan has more states than the given order or that of the columns, or is
 
 test "the tries are spent as they would be if the columns were in the given order" (seed: Int) {
   var rng = random.new(seed)
-  matrix = model.random_matrix(edit rng, 8, 20, 0.3)
-  order = model.random_order(edit rng, 20)
+  matrix = draw.random_matrix(edit rng, 8, 20, 0.3)
+  order = draw.random_order(edit rng, 20)
   options = Options { order_tries: each(5, 100) }
   reached = Code.new(matrix.map(row => model.bits_at(row, order))).plan(options)
   own = Code.new(matrix).plan(no_tries)
@@ -170,9 +171,9 @@ test "more tries can do worse, but not from the best order so far" {
 }
 
 test "words and counts are in the order of the columns, whatever order is given" (seed: Int) {
-  matrix = model.small_matrix(seed)
+  matrix = draw.small_matrix(seed)
   var rng = random.stream(seed, 1)
-  order = model.random_order(edit rng, matrix[0].size)
+  order = draw.random_order(edit rng, matrix[0].size)
   var graph = Code.new(matrix).plan_from(order, Options { order_tries: each(0, 100) }).build()
   expect graph.count_by_weight() == model.counts_by_weight(matrix).map(count => nat(count))
 

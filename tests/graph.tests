@@ -1,6 +1,8 @@
 import sim
 import tasks { StopReport }
 import trellis { Code, Trellis }
+import ../examples/codes { Matrix }
+import ./draw
 import ./helpers { build }
 import ./model
 
@@ -34,13 +36,13 @@ fn spelled_words(graph: Trellis) -> List<List<u8>> {
 }
 
 test "each codeword has exactly one path, and no other word has any" (seed: Int) {
-  matrix = model.small_matrix(seed)
+  matrix = draw.small_matrix(seed)
   expect spelled_words(build(matrix)).sorted() == model.codewords(matrix).sorted()
 }
 
 test "that holds for every matrix with 2 rows and 4 columns" {
   rows = model.all_words(4)
-  matrix: model.Matrix = [rows[each(0..16)], rows[each(0..16)]]
+  matrix: Matrix = [rows[each(0..16)], rows[each(0..16)]]
   expect spelled_words(build(matrix)).sorted() == model.codewords(matrix).sorted()
 }
 

@@ -1,7 +1,6 @@
 import big { Nat }
 import trellis { Code, Options, Trellis }
-import ../examples/codes
-import ./model { Matrix }
+import ../examples/codes { Matrix }
 
 // A test runs once in the matrix's own order, and once after a short search for a better one.
 pub fn build(matrix: Matrix) -> Trellis {

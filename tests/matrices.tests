@@ -1,5 +1,6 @@
 import random
 import trellis { Code }
+import ./draw
 import ./helpers { hamming, rows }
 import ./model
 
@@ -14,12 +15,12 @@ test "a code with no checks gives one row of zeros" {
 }
 
 test "the generator and the check matrix describe the code that gave them" (seed: Int) {
-  matrix = model.small_matrix(seed)
+  matrix = draw.small_matrix(seed)
   (length, words) = (matrix[0].size, model.codewords(matrix))
   var code = Code.new(matrix), rng = random.stream(seed, 1)
   if each(false, true) {
     code =
-      code.with_message_positions(model.free_positions(words, model.random_order(edit rng, length)))
+      code.with_message_positions(model.free_positions(words, draw.random_order(edit rng, length)))
   }
 
   generator = code.generator()

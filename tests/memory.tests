@@ -3,8 +3,8 @@
 import random
 import sim
 import trellis { Code, Options, TooManyBytes, TooManyStates }
+import ./draw
 import ./helpers { sent_twice }
-import ./model
 
 const own_order = Options { order_tries: 0 }
 
@@ -12,7 +12,7 @@ const own_order = Options { order_tries: 0 }
 fn each_wide_code() -> Code {
   var rng = random.new(1)
   (height, middle) = each((13, 4), (10, 53), (10, 54), (10, 125))
-  Code.new(model.wide_matrix(edit rng, height, middle))
+  Code.new(draw.wide_matrix(edit rng, height, middle))
 }
 
 // The figures leave out what grows only with the matrix, such as the sections and the results. So
@@ -65,7 +65,7 @@ test "counting allocates what the plan told of, however many limbs a count takes
 
 test "neither a plan nor a refusal sets memory aside for the states" {
   var rng = random.new(1)
-  code = Code.new(model.wide_matrix(edit rng, 20, 4))
+  code = Code.new(draw.wide_matrix(edit rng, 20, 4))
   states = code.plan(Options { max_states: 1 << 32, order_tries: 0 }).states
   expect states > 1 << 22
 

@@ -1,6 +1,7 @@
 import random
 import trellis { Code, EncodeError, Options, ReadError, TooManyStates }
 import ../examples/codes
+import ./draw
 import ./helpers { bits, demo_code, hamming, sent_twice }
 import ./model
 
@@ -20,7 +21,7 @@ test "a position that's fixed by those to its left is passed over" {
 test "each codeword is the word of the message at its positions, and no other word is read" (
   seed: Int,
 ) {
-  matrix = model.small_matrix(seed)
+  matrix = draw.small_matrix(seed)
   code = Code.new(matrix)
   positions = model.free_positions(model.codewords(matrix), List.filled_by(code.length(), at => at))
   expect code.message_positions() == positions
@@ -37,8 +38,8 @@ test "each codeword is the word of the message at its positions, and no other wo
 test "a code of several machine words encodes and reads" (seed: Int) {
   var rng = random.new(seed)
   (height, middle) = (rng.between(1, 70), rng.between(0, 120))
-  matrix = model.wide_matrix(edit rng, height, middle)
-  word = model.random_wide_codeword(edit rng, matrix)
+  matrix = draw.wide_matrix(edit rng, height, middle)
+  word = draw.random_wide_codeword(edit rng, matrix)
   expect Code.new(matrix).encode(word[..height + middle]) == word
   expect Code.new(matrix).read_message(word) == word[..height + middle]
 }
@@ -47,7 +48,7 @@ test "a code of several machine words encodes and reads" (seed: Int) {
 test "a message with any number of ones has its word, at any length" (seed: Int) {
   var rng = random.new(seed)
   length = 64 * rng.between(1, 3) + rng.between(-1, 1)
-  matrix = model.random_matrix(edit rng, rng.between(1, 40), length, [0.02, 0.1, 0.5][rng.below(3)])
+  matrix = draw.random_matrix(edit rng, rng.between(1, 40), length, [0.02, 0.1, 0.5][rng.below(3)])
   code = Code.new(matrix)
   (positions, generator) =
     (code.message_positions() else panic("it's from checks"), code.generator())
@@ -94,7 +95,7 @@ test "a code whose plan is refused still encodes and reads" {
   expect code.plan(Options { order_tries: 0 }) fails TooManyStates { .. }
 
   var rng = random.new(1)
-  for message in model.random_matrix(edit rng, 4, 300, 0.5) {
+  for message in draw.random_matrix(edit rng, 4, 300, 0.5) {
     expect code.encode(message) == message + message
     expect code.read_message(message + message) == message
   }

@@ -1,8 +1,6 @@
 // A plain version of the package, which tries every word. It shares no code with the real one.
 
-import random
-
-pub type Matrix = List<List<u8>>
+import ../examples/codes { Matrix }
 
 pub fn all_words(length: Size) -> List<List<u8>> {
   List.filled_by(1 << length, number => List.filled_by(length, at => u8((number >> at) & 1)))
@@ -20,42 +18,6 @@ pub fn is_codeword(matrix: Matrix, word: [u8]) -> Bool {
 
 pub fn codewords(matrix: Matrix) -> List<List<u8>> {
   all_words(matrix[0].size).filter(word => is_codeword(matrix, word))
-}
-
-// Sparse matrices have empty rows and columns, checks on one bit and repeated rows. Dense ones have
-// wide trellises.
-pub fn small_matrix(seed: Int) -> Matrix {
-  var rng = random.new(seed)
-  length = rng.between(1, 11)
-  density = [0.15, 0.3, 0.5, 0.5, 0.8][rng.below(5)]
-  random_matrix(edit rng, rng.between(1, length / 2 + 3), length, density)
-}
-
-pub fn random_matrix(edit rng: random.Rng, height: Size, length: Size, density: F64) -> Matrix {
-  List.filled_by(height, _ => List.filled_by(length, _ => u8(Int(rng.chance(density)))))
-}
-
-// Each check has one of the first `height` bits, some of the `middle` bits and one of the last
-// `height`. So all the checks are open in the middle, and they close in a random order.
-pub fn wide_matrix(edit rng: random.Rng, height: Size, middle: Size) -> Matrix {
-  var closing = List.filled_by(height, row => row)
-  rng.shuffle(edit closing)
-  middles = random_matrix(edit rng, height, middle, 0.5)
-  List.filled_by(height, row => unit(height, row) + middles[row] + unit(height, closing[row]))
-}
-
-fn unit(length: Size, one_at: Size) -> List<u8> {
-  List.filled_by(length, at => u8(Int(at == one_at)))
-}
-
-// Starts from any word, and mends each unmet check of a `wide_matrix` by the bit that only it has.
-pub fn random_wide_codeword(edit rng: random.Rng, matrix: Matrix) -> List<u8> {
-  var word = List.filled_by(matrix[0].size, _ => u8(rng.below(2)))
-  for at, row in matrix {
-    if not is_codeword([row], word) { word[at] ^= 1 }
-  }
-
-  word
 }
 
 // The fewest states that any trellis can have once the given bits have been read. Two beginnings
@@ -143,12 +105,6 @@ pub fn free_positions(words: [List<u8>], order: [Size]) -> List<Size> {
   taken
 }
 
-pub fn random_order(edit rng: random.Rng, length: Size) -> List<Size> {
-  var order: List<Size> = List.filled_by(length, at => at)
-  rng.shuffle(edit order)
-  order
-}
-
 pub fn sum_of_rows(generator: [List<u8>], message: [u8], length: Size) -> List<u8> {
   var word = List.filled(length, u8(0))
   for index, row in generator {
@@ -160,18 +116,4 @@ pub fn sum_of_rows(generator: [List<u8>], message: [u8], length: Size) -> List<u
 
 pub fn sums(generator: [List<u8>], length: Size) -> List<List<u8>> {
   all_words(generator.size).map(message => sum_of_rows(generator, message, length))
-}
-
-// Draws sparse or dense rows, and keeps those that aren't sums of the ones before.
-pub fn small_generator(seed: Int) -> Matrix {
-  var rng = random.new(seed), generator = Matrix()
-  length = rng.between(1, 10)
-  density = [0.15, 0.3, 0.5, 0.5, 0.8][rng.below(5)]
-  while generator.is_empty() {
-    for row in random_matrix(edit rng, rng.between(1, length), length, density) {
-      if not sums(generator, length).has(row) { generator.push(row) }
-    }
-  }
-
-  generator
 }

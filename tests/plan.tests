@@ -1,12 +1,13 @@
 import big { Nat }
 import random
 import trellis { Code, Options, TooManyStates }
-import ../examples/codes
+import ../examples/codes { Matrix }
+import ./draw
 import ./helpers { sent_twice }
-import ./model { Matrix }
+import ./model
 
 test "each layer has the fewest states that any trellis could" (seed: Int) {
-  matrix = model.small_matrix(seed)
+  matrix = draw.small_matrix(seed)
   plan = Code.new(matrix).plan(Options { order_tries: each(0, 100) })
   expect plan.order().sorted() == List.filled_by(matrix[0].size, bit => bit)
 
@@ -16,7 +17,7 @@ test "each layer has the fewest states that any trellis could" (seed: Int) {
 }
 
 test "a code is accepted at its limit, and refused just under it" (seed: Int) {
-  code = Code.new(model.small_matrix(seed))
+  code = Code.new(draw.small_matrix(seed))
   order_tries = each(0, 100)
   states = code.plan(Options { order_tries }).states
   expect code.plan(Options { max_states: states, order_tries }).states == states
@@ -51,9 +52,9 @@ test "a refusal points to a better order, as well as to the limit" {
 test "every refusal gives its two numbers and the other way out, however it came about" (
   seed: Int,
 ) {
-  code = Code.new(model.small_matrix(seed))
+  code = Code.new(draw.small_matrix(seed))
   var rng = random.stream(seed, 1)
-  order = model.random_order(edit rng, code.length())
+  order = draw.random_order(edit rng, code.length())
   options = Options { max_states: rng.between(1, code.length()), order_tries: each(0, 100) }
   _ = (if each(false, true) {
     code.plan_from(order, options)
@@ -149,7 +150,7 @@ fn states_needed(code: Code, order_tries: Size) -> Nat {
 // The search can't tell the widest layers of this code apart, and proposes a worse order.
 test "a refusal never asks for more states than the matrix's own order has" {
   var rng = random.new(4)
-  code = Code.new(model.random_matrix(edit rng, 962, 1928, 0.5))
+  code = Code.new(draw.random_matrix(edit rng, 962, 1928, 0.5))
   expect states_needed(code, 2).compare(states_needed(code, 0)) <= 0
 }
 

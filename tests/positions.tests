@@ -2,6 +2,7 @@ import random
 import sim
 import trellis { Code, Options, PositionError }
 import ../examples/codes
+import ./draw
 import ./helpers { bits, demo_code, hamming }
 import ./model
 
@@ -40,11 +41,11 @@ fn first_refusal(words: [List<u8>], positions: [Int]) -> PositionError? {
 }
 
 test "any list of the right size is judged as it would be by trying every word" (seed: Int) {
-  matrix = model.small_matrix(seed)
+  matrix = draw.small_matrix(seed)
   (code, words) = (Code.new(matrix), model.codewords(matrix))
   var rng = random.stream(seed, 1)
   for _ in 0..4 {
-    positions: List<Int> = model.random_order(edit rng, code.length())[..code.dimension()]
+    positions: List<Int> = draw.random_order(edit rng, code.length())[..code.dimension()]
       .map(position => if rng.chance(0.2) { rng.between(-1, code.length()) } else { position })
     if first_refusal(words, positions) is some(refusal) {
       expect code.with_message_positions(positions) fails refusal
@@ -55,11 +56,11 @@ test "any list of the right size is judged as it would be by trying every word" 
 }
 
 test "a code with chosen positions has the same words, each with its message there" (seed: Int) {
-  matrix = model.small_matrix(seed)
+  matrix = draw.small_matrix(seed)
   words = model.codewords(matrix)
   var code = Code.new(matrix), rng = random.stream(seed, 1)
   for _ in 0..2 {
-    positions = model.free_positions(words, model.random_order(edit rng, code.length()))
+    positions = model.free_positions(words, draw.random_order(edit rng, code.length()))
     code = code.with_message_positions(positions)
     expect code.message_positions() == positions
     expect model.all_words(code.length()).filter(word => code.has(word)) == words
@@ -71,11 +72,11 @@ test "a code with chosen positions has the same words, each with its message the
 }
 
 test "choosing positions changes no plan, count or decoded word, even in a tie" (seed: Int) {
-  matrix = model.small_matrix(seed)
+  matrix = draw.small_matrix(seed)
   code = Code.new(matrix)
   var rng = random.stream(seed, 1)
   positions =
-    model.free_positions(model.codewords(matrix), model.random_order(edit rng, code.length()))
+    model.free_positions(model.codewords(matrix), draw.random_order(edit rng, code.length()))
   options = Options { order_tries: each(0, 100) }
   var before = code.plan(options).build()
   var after = code.with_message_positions(positions).plan(options).build()

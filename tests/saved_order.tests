@@ -5,7 +5,7 @@
 import random
 import trellis { Code, Options, Plan }
 import ../examples/codes
-import ./model
+import ./draw
 
 fn expect_the_same_plan_again(code: Code, first: Plan, received: [List<i32>]) {
   again = code.plan_from(first.order(), Options { order_tries: 0 })
@@ -38,15 +38,15 @@ test "the saved order of BCH (63, 45) gives its plan again" {
 test "any plan's order gives that plan again, even in ties" (seed: Int) {
   var rng = random.stream(seed, 1)
   code = each(
-    Code.new(model.small_matrix(seed)),
-    Code.from_generator(model.small_generator(seed)),
-    Code.new(model.random_matrix(edit rng, 9, 30, 0.4)),
+    Code.new(draw.small_matrix(seed)),
+    Code.from_generator(draw.small_generator(seed)),
+    Code.new(draw.random_matrix(edit rng, 9, 30, 0.4)),
   )
 
   options = Options { order_tries: each(0, 100) }
   received = with_many_ties(edit rng, code.length())
   expect_the_same_plan_again(code, code.plan(options), received)
 
-  start = model.random_order(edit rng, code.length())
+  start = draw.random_order(edit rng, code.length())
   expect_the_same_plan_again(code, code.plan_from(start, options), received)
 }

@@ -1,7 +1,8 @@
 import big { Nat }
-import ../examples/codes
+import ../examples/codes { Matrix }
+import ./draw
 import ./helpers { build, nat }
-import ./model { Matrix }
+import ./model
 
 fn counts_of(matrix: Matrix) -> List<Nat> { build(matrix).count_by_weight() }
 
@@ -19,7 +20,7 @@ fn binomials(length: Size) -> List<Nat> {
 }
 
 test "the counts are those of a list of all the codewords" (seed: Int) {
-  matrix = model.small_matrix(seed)
+  matrix = draw.small_matrix(seed)
   expect counts_of(matrix) == model.counts_by_weight(matrix).map(count => nat(count))
 }
 
