@@ -1,4 +1,5 @@
 import random
+import ../tests/common { column_order, random_order }
 import ../tests/draw
 import ../tests/model
 
@@ -7,8 +8,8 @@ test "in any order and after any swaps, the checks are for the same code and the
 ) {
   matrix = draw.small_matrix(seed)
   length = matrix[0].size
-  var order: List<Size> = List.filled_by(length, bit => bit), rng = random.stream(seed, 1)
-  if each(false, true) { rng.shuffle(edit order) }
+  var rng = random.stream(seed, 1)
+  var order = if each(false, true) { random_order(edit rng, length) } else { column_order(length) }
   var checks = reduce(order, matrix.map(row => ones(row)))
   for _ in 0..rng.below(6 * length - 5) {
     left = rng.below(length - 1)

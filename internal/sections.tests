@@ -1,8 +1,9 @@
 import bitset { BitSet }
 import random
-import ./checks
+import ../tests/common { column_order }
 import ../tests/draw
 import ../tests/model
+import ./checks
 
 // Follows a word's edges, and says whether they reach the end. Each is also followed backward.
 fn has_edges_for(sections: [Section], word: [u8]) -> Bool {
@@ -24,7 +25,7 @@ test "layers of 24 to 31 slots have a path for each codeword, and none for a wor
   height = each(24, 25, 28, 30, 31)
   matrix = draw.wide_matrix(edit rng, height, 6)
   length = matrix[0].size
-  bits: List<Size> = List.filled_by(length, at => at)
+  bits = column_order(length)
   rows = matrix.map(row => BitSet.of(bits.filter(at => row[at] == 1)))
   sections = from_checks(checks.reduce(checks.own_order(length), rows))
   expect sections.map(section => section.width).max() == height

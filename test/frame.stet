@@ -5,10 +5,10 @@ import random
 import trellis { Code, Options }
 import unix
 import ../examples/codes
+import ../tests/common { column_order, no_tries, random_bits }
+import ./mismatch { Mismatch }
 
 const length = 1_000_008
-
-data Mismatch { what: Text }
 
 // Divides by x^8 + x^2 + x + 1 in a shift register, as a transmitter would.
 fn crc_of(message: [u8]) -> List<u8> {
@@ -19,15 +19,15 @@ fn crc_of(message: [u8]) -> List<u8> {
 
 fn main() {
   var rng = random.new(1)
-  message = List.filled_by(length - 8, _ => u8(rng.below(2)))
+  message = random_bits(edit rng, length - 8)
   positions = List.filled_by(message.size, at => length - 1 - at)
   code = Code.new(codes.cyclic(length, 0x107)).with_message_positions(positions)
   word = code.encode(message)
   if word.reversed() != message + crc_of(message) { fail Mismatch { what: "word" } }
   if code.read_message(word) != message { fail Mismatch { what: "message" } }
 
-  backward = List.filled_by(length, at => length - 1 - at)
-  plan = code.plan_from(backward, Options { max_states: 1 << 32, order_tries: 0 })
+  backward = column_order(length).reversed()
+  plan = code.plan_from(backward, Options { ..no_tries, max_states: 1 << 32 })
   if plan.order() != backward { fail Mismatch { what: "order" } }
 
   :ok(_, _, peak_bytes) = Process.resource_usage() else panic("memory can't be measured")

@@ -1,16 +1,16 @@
 // Counts with optimized code at exactly the default limit, which takes 1 GiB.
 
 import big { Nat }
-import trellis { Code, Options }
+import trellis { Code }
 import ../examples/codes
+import ../tests/common { no_tries }
+import ./mismatch { Mismatch }
 
 const unchecked = 43
 const half = 20
 
-data Mismatch { what: Text }
-
 fn main() {
-  graph = Code.new(codes.sent_twice(half, unchecked)).plan(Options { order_tries: 0 }).build()
+  graph = Code.new(codes.sent_twice(half, unchecked)).plan(no_tries).build()
   if graph.plan.counting_bytes() != 1 << 30 { fail Mismatch { what: "size" } }
 
   // Each unchecked bit may add 1 to a word's weight, and each bit of the half may add 2.

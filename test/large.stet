@@ -4,11 +4,10 @@
 import big { Nat }
 import random
 import trellis { Code, Options }
+import ./mismatch { Mismatch }
 
 const length = 41
 const dimension = 20
-
-data Mismatch { what: Text }
 
 // A word is packed into a number here, with its first bit lowest.
 fn unpack(word: u64) -> List<u8> { List.filled_by(length, at => u8((word >> at) & 1)) }

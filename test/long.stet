@@ -2,8 +2,8 @@
 
 import trellis { Code, Options }
 import ../examples/codes
-
-data Mismatch { what: Text }
+import ../tests/common { no_tries }
+import ./mismatch { Mismatch }
 
 fn is_accepted(code: Code) -> Bool {
   _ = code.plan() catch _ { return false }
@@ -21,7 +21,7 @@ fn main() {
   if plan.states > 7630 { fail Mismatch { what: "five times the tries" } }
 
   // The order that took so long to find gives that plan again with no search.
-  again = code.plan_from(plan.order(), Options { order_tries: 0 })
+  again = code.plan_from(plan.order(), no_tries)
   if again.order() != plan.order() or again.widths != plan.widths {
     fail Mismatch { what: "the saved order" }
   }

@@ -4,6 +4,7 @@
 import random
 import trellis { Code }
 import ../examples/codes
+import ../tests/common { random_bits, random_order }
 
 const words_per_round = 32
 const rounds = 100
@@ -72,8 +73,7 @@ fn forms_of(code: Code, edit rng: random.Rng) -> List<(Text, Code)> {
     }
   }
 
-  var order = List.filled_by(code.length(), at => at)
-  rng.shuffle(edit order)
+  order = random_order(edit rng, code.length())
   shuffled = Code.new(code.check_matrix().map(row => order.map(at => row[at])))
   positions = shuffled.message_positions() else panic("a code that's made from checks has them")
   [
@@ -81,10 +81,6 @@ fn forms_of(code: Code, edit rng: random.Rng) -> List<(Text, Code)> {
     ("from its checks", Code.new(code.check_matrix())),
     ("with scattered positions", code.with_message_positions(positions.map(at => order[at]))),
   ]
-}
-
-fn random_bits(edit rng: random.Rng, count: Size) -> List<u8> {
-  List.filled_by(count, _ => u8(rng.below(2)))
 }
 
 fn main() {

@@ -6,19 +6,19 @@
 
 import random
 import trellis { Candidate, Code, Options }
-
-data Mismatch { what: Text }
+import ../tests/common { no_tries, random_order }
+import ./mismatch { Mismatch }
 
 fn main() {
   half = Env.args().first()?.to_int() else 26
-  var partners = List.filled_by(half, at => half + at), rng = random.new(3)
-  rng.shuffle(edit partners)
+  var rng = random.new(3)
+  partners = random_order(edit rng, half).map(at => half + at)
   matrix = List.filled_by(
     half,
     row => List.filled_by(2 * half, at => u8(Int(at == row or at == partners[row]))),
   )
 
-  var graph = Code.new(matrix).plan(Options { max_states: 1 << 32, order_tries: 0 }).build()
+  var graph = Code.new(matrix).plan(Options { ..no_tries, max_states: 1 << 32 }).build()
   if graph.plan.widths.max() != half { fail Mismatch { what: "width" } }
 
   // The pairs in the top slots are the ones that close first.

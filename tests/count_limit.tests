@@ -1,11 +1,10 @@
 import big { Nat }
 import trellis { Candidate, Code, Options, TooManyBytes }
 import ../examples/codes
+import ./common { no_tries }
 import ./draw
 import ./helpers { build, nat, sent_twice }
 import ./model
-
-const own_order = Options { order_tries: 0 }
 
 test "a count is refused just under its need, and then made at it" (seed: Int) {
   matrix = draw.small_matrix(seed)
@@ -34,14 +33,14 @@ test "the limit is on what the Golay code needs in the order that was planned" {
   published = Map.of_pairs([(0, 1), (8, 759), (12, 2576), (16, 759), (24, 1)])
   expect code.plan().build().count_by_weight(114_688)
     == List.filled_by(25, weight => nat(published.get(weight) else 0))
-  expect code.plan(own_order).build().count_by_weight(114_688) fails TooManyBytes {
+  expect code.plan(no_tries).build().count_by_weight(114_688) fails TooManyBytes {
     needed: 851_968,
     max_bytes: 114_688,
   }
 }
 
 test "by default a CRC-8 on a 1,500-byte frame isn't counted, and it still decodes" {
-  var graph = Code.new(codes.cyclic(12_008, 0x107)).plan(own_order).build()
+  var graph = Code.new(codes.cyclic(12_008, 0x107)).plan(no_tries).build()
   expect graph.plan.states == 3_070_718
   expect graph.count_by_weight() fails refusal
     and "{refusal}" == "counting needs 9241346048 bytes, but max_bytes is 1073741824"
@@ -53,7 +52,7 @@ test "by default a CRC-8 on a 1,500-byte frame isn't counted, and it still decod
 
 test "a code of dimension 192 is refused one byte under its need, and counted at it" {
   code = sent_twice(10, unchecked: 182)
-  graph = code.plan(own_order).build()
+  graph = code.plan(no_tries).build()
   expect code.dimension() == 192 and graph.plan.counting_bytes() == 12_648_448
   expect graph.count_by_weight(12_648_447) fails TooManyBytes {
     needed: 12_648_448,
@@ -70,5 +69,5 @@ test "a code of dimension 192 is refused one byte under its need, and counted at
 // The largest layer has 2^30 states, each with 2^18 counts of 2^12 limbs.
 test "a need is exact even if it's too large for an Int" {
   code = sent_twice(30, unchecked: (1 << 18) - 31)
-  expect code.plan(Options { ..own_order, max_states: 1 << 32 }).counting_bytes() == i128(1) << 64
+  expect code.plan(Options { ..no_tries, max_states: 1 << 32 }).counting_bytes() == i128(1) << 64
 }

@@ -1,12 +1,13 @@
 import random
 import trellis { Code, DecodedMessages, MessageCandidate, Options }
 import ../examples/codes
+import ./common { no_tries, random_order }
 import ./draw
 import ./helpers { bits, hamming }
 import ./model
 
 fn decode(code: Code, confidences: [i32]) -> DecodedMessages {
-  var graph = code.plan(each(Options { order_tries: 0 }, Options {})).build()
+  var graph = code.plan(each(no_tries, Options {})).build()
   graph.decode_messages(confidences)
 }
 
@@ -61,8 +62,7 @@ test "the words and scores are those of plain decoding, and each message is its 
   generator = draw.small_generator(seed)
   length = generator[0].size
   var rng = random.stream(seed, 1)
-  positions =
-    model.free_positions(model.sums(generator, length), draw.random_order(edit rng, length))
+  positions = model.free_positions(model.sums(generator, length), random_order(edit rng, length))
   by_rows = Code.from_generator(generator)
   code = each(by_rows, by_rows.with_message_positions(positions), Code.new(by_rows.check_matrix()))
 

@@ -1,8 +1,9 @@
-// Random inputs for the tests.
+// Random matrices, codewords and confidences for the tests.
 
 import random
 import trellis
 import ../examples/codes { Matrix }
+import ./common { random_bits, random_order }
 import ./model
 
 // Sparse matrices have empty rows and columns, checks on one bit and repeated rows. Dense ones have
@@ -21,8 +22,7 @@ pub fn random_matrix(edit rng: random.Rng, height: Size, length: Size, density: 
 // Each check has one of the first `height` bits, some of the `middle` bits and one of the last
 // `height`. So all the checks are open in the middle, and they close in a random order.
 pub fn wide_matrix(edit rng: random.Rng, height: Size, middle: Size) -> Matrix {
-  var closing = List.filled_by(height, row => row)
-  rng.shuffle(edit closing)
+  closing = random_order(edit rng, height)
   middles = random_matrix(edit rng, height, middle, 0.5)
   List.filled_by(height, row => unit(height, row) + middles[row] + unit(height, closing[row]))
 }
@@ -33,7 +33,7 @@ fn unit(length: Size, one_at: Size) -> List<u8> {
 
 // Starts from any word, and mends each unmet check of a `wide_matrix` by the bit that only it has.
 pub fn random_wide_codeword(edit rng: random.Rng, matrix: Matrix) -> List<u8> {
-  var word = List.filled_by(matrix[0].size, _ => u8(rng.below(2)))
+  var word = random_bits(edit rng, matrix[0].size)
   for at, row in matrix {
     if not model.is_codeword([row], word) { word[at] ^= 1 }
   }
@@ -53,12 +53,6 @@ pub fn small_generator(seed: Int) -> Matrix {
   }
 
   generator
-}
-
-pub fn random_order(edit rng: random.Rng, length: Size) -> List<Size> {
-  var order: List<Size> = List.filled_by(length, at => at)
-  rng.shuffle(edit order)
-  order
 }
 
 // A small range gives many ties and erasures, and the largest comes near the limit.

@@ -1,6 +1,7 @@
 import random
-import trellis { Code, DependentRow, Options, TooManyStates }
+import trellis { Code, DependentRow, TooManyStates }
 import ../examples/codes { Matrix }
+import ./common { no_tries, random_bits }
 import ./draw
 import ./helpers { bits, nat, rows }
 import ./model
@@ -11,7 +12,7 @@ test "the Golay code encodes by the rows that it's made from" {
   expect code.message_positions() is none
   expect generator.size == 12 and code.generator() == generator
   expect code.encode(bits("101100111000")) == bits("10010011001100001001000")
-  expect code.plan(Options { order_tries: 0 }).states == 8190
+  expect code.plan(no_tries).states == 8190
   expect code.plan().build().count_by_weight()[7] == nat(253)
   expect code.check_matrix().size == 11
 
@@ -92,14 +93,14 @@ test "a generator of several machine words encodes and reads" (seed: Int) {
 
   rng.shuffle(edit generator)
   code = Code.from_generator(generator)
-  message = List.filled_by(generator.size, _ => u8(rng.below(2)))
+  message = random_bits(edit rng, generator.size)
   word = model.sum_of_rows(generator, message, code.length())
   expect code.encode(message) == word and code.has(word) and code.read_message(word) == message
 }
 
 test "a generator whose plan is refused still encodes and reads" {
   code = Code.from_generator(codes.sent_twice(300))
-  expect code.plan(Options { order_tries: 0 }) fails TooManyStates { .. }
+  expect code.plan(no_tries) fails TooManyStates { .. }
 
   var rng = random.new(1)
   for message in draw.random_matrix(edit rng, 4, 300, 0.5) {

@@ -1,11 +1,10 @@
 import random
 import trellis { Code, Options, OrderError, TooManyStates }
 import ../examples/codes
+import ./common { column_order, no_tries, random_order }
 import ./draw
 import ./helpers { bits, demo_code, hamming, nat, rows, sent_twice }
 import ./model
-
-const no_tries = Options { order_tries: 0 }
 
 fn refusal(code: Code, order: [Int], max_states: Size) -> TooManyStates? {
   _ = code.plan_from(order, Options { ..no_tries, max_states }) catch TooManyStates(e) { return e }
@@ -52,19 +51,17 @@ test "a code that's refused in the order of its columns is accepted in a given o
   expect code.plan_from(List.filled_by(600, at => 300 * (at % 2) + at / 2), no_tries).states == 901
 }
 
-fn columns_in_order(length: Size) -> List<Size> { List.filled_by(length, at => at) }
-
 test "a code that fits in the order of its columns is accepted in a far worse one" {
   code = Code.new(List.filled_by(30, check => List.filled_by(60, at => u8(Int(at / 2 == check)))))
   evens_then_odds = List.filled_by(60, at => 2 * (at % 30) + at / 30)
   plan = code.plan_from(evens_then_odds, Options { ..no_tries, max_states: each(91, 1 << 32) })
-  expect plan.order() == columns_in_order(60) and plan.states == 91
+  expect plan.order() == column_order(60) and plan.states == 91
   expect refusal(code, evens_then_odds, 90) == TooManyStates { needed: nat(91), max_states: 90 }
 }
 
 test "a given order gives way to the order of the columns if that's better, but not in a tie" {
   worse = hamming().plan_from([6, 5, 4, 1, 2, 3, 0], no_tries)
-  expect worse.order() == columns_in_order(7)
+  expect worse.order() == column_order(7)
   expect worse.widths == [0, 1, 2, 2, 3, 2, 1, 0] and worse.states == 26
 
   tied = hamming().plan_from([6, 5, 4, 3, 2, 1, 0], no_tries)
@@ -74,7 +71,7 @@ test "a given order gives way to the order of the columns if that's better, but 
 test "a plan that falls back on the order of the columns keeps the code's message positions" {
   code = hamming().with_message_positions([6, 0, 5, 2])
   var graph = code.plan_from([6, 5, 4, 1, 2, 3, 0], no_tries).build()
-  expect graph.plan.order() == columns_in_order(7)
+  expect graph.plan.order() == column_order(7)
 
   decoded = graph.decode_messages([3, -8, -2, 6, 1, -7, 4])
   expect "{decoded.best}" == "0011 (word 0110110, score 29)"
@@ -99,7 +96,7 @@ test "a code of dimension 0 takes no message positions, and keeps the order that
 }
 
 test "orders are compared exactly, even if no integer could hold their states" {
-  var order = columns_in_order(200)
+  var order = column_order(200)
   order.swap(99, 100)
 
   // That's 9 * 2^98 - 2, where the order of the columns needs 12 * 2^98 - 2.
@@ -114,7 +111,7 @@ test "the order of the columns is compared with the one that the tries reach" {
 
   order_tries = each(0, 3)
   plan = demo_code().plan_from(order, Options { order_tries })
-  expect plan.order() == columns_in_order(16) and plan.states == 382
+  expect plan.order() == column_order(16) and plan.states == 382
   expect demo_code()
     .plan_from(order, Options { max_states: 381, order_tries }) fails TooManyStates {
       needed: nat(382),
@@ -127,9 +124,9 @@ test "no plan has more states than the given order or that of the columns, or is
 ) {
   matrix = draw.small_matrix(seed)
   var rng = random.stream(seed, 1)
-  order = draw.random_order(edit rng, matrix[0].size)
+  order = random_order(edit rng, matrix[0].size)
   in_given_order = model.fewest_states_by_layer(matrix, order).sum()
-  in_own_order = model.fewest_states_by_layer(matrix, columns_in_order(order.size)).sum()
+  in_own_order = model.fewest_states_by_layer(matrix, column_order(order.size)).sum()
   options = Options { max_states: min(in_given_order, in_own_order), order_tries: each(0, 3, 100) }
   plan = Code.new(matrix).plan_from(order, options)
   expect plan.widths.map(width => 1 << width) == model.fewest_states_by_layer(matrix, plan.order())
@@ -138,7 +135,7 @@ test "no plan has more states than the given order or that of the columns, or is
   // A plan leaves the given order only for one with fewer states.
   expect plan.order() == order
     or plan.states < in_given_order
-      and (options.order_tries > 0 or plan.order() == columns_in_order(order.size))
+      and (options.order_tries > 0 or plan.order() == column_order(order.size))
 
   max_states = plan.states - 1
   expect Code.new(matrix).plan_from(order, Options { ..options, max_states }) fails TooManyStates {
@@ -150,7 +147,7 @@ test "no plan has more states than the given order or that of the columns, or is
 test "the tries are spent as they would be if the columns were in the given order" (seed: Int) {
   var rng = random.new(seed)
   matrix = draw.random_matrix(edit rng, 8, 20, 0.3)
-  order = draw.random_order(edit rng, 20)
+  order = random_order(edit rng, 20)
   options = Options { order_tries: each(5, 100) }
   reached = Code.new(matrix.map(row => model.bits_at(row, order))).plan(options)
   own = Code.new(matrix).plan(no_tries)
@@ -173,7 +170,7 @@ test "more tries can do worse, but not from the best order so far" {
 test "words and counts are in the order of the columns, whatever order is given" (seed: Int) {
   matrix = draw.small_matrix(seed)
   var rng = random.stream(seed, 1)
-  order = draw.random_order(edit rng, matrix[0].size)
+  order = random_order(edit rng, matrix[0].size)
   var graph = Code.new(matrix).plan_from(order, Options { order_tries: each(0, 100) }).build()
   expect graph.count_by_weight() == model.counts_by_weight(matrix).map(count => nat(count))
 

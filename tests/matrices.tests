@@ -1,5 +1,6 @@
 import random
 import trellis { Code }
+import ./common { random_order }
 import ./draw
 import ./helpers { hamming, rows }
 import ./model
@@ -19,8 +20,7 @@ test "the generator and the check matrix describe the code that gave them" (seed
   (length, words) = (matrix[0].size, model.codewords(matrix))
   var code = Code.new(matrix), rng = random.stream(seed, 1)
   if each(false, true) {
-    code =
-      code.with_message_positions(model.free_positions(words, draw.random_order(edit rng, length)))
+    code = code.with_message_positions(model.free_positions(words, random_order(edit rng, length)))
   }
 
   generator = code.generator()

@@ -1,6 +1,7 @@
 import random
-import trellis { Code, EncodeError, Options, ReadError, TooManyStates }
+import trellis { Code, EncodeError, ReadError, TooManyStates }
 import ../examples/codes
+import ./common { column_order, no_tries }
 import ./draw
 import ./helpers { bits, demo_code, hamming, sent_twice }
 import ./model
@@ -23,7 +24,7 @@ test "each codeword is the word of the message at its positions, and no other wo
 ) {
   matrix = draw.small_matrix(seed)
   code = Code.new(matrix)
-  positions = model.free_positions(model.codewords(matrix), List.filled_by(code.length(), at => at))
+  positions = model.free_positions(model.codewords(matrix), column_order(code.length()))
   expect code.message_positions() == positions
   for word in model.all_words(code.length()) {
     if model.is_codeword(matrix, word) {
@@ -92,7 +93,7 @@ test "at dimension 0, the empty message has the zero word" {
 
 test "a code whose plan is refused still encodes and reads" {
   code = sent_twice(300)
-  expect code.plan(Options { order_tries: 0 }) fails TooManyStates { .. }
+  expect code.plan(no_tries) fails TooManyStates { .. }
 
   var rng = random.new(1)
   for message in draw.random_matrix(edit rng, 4, 300, 0.5) {

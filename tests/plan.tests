@@ -2,6 +2,7 @@ import big { Nat }
 import random
 import trellis { Code, Options, TooManyStates }
 import ../examples/codes { Matrix }
+import ./common { column_order, no_tries, random_order }
 import ./draw
 import ./helpers { sent_twice }
 import ./model
@@ -9,7 +10,7 @@ import ./model
 test "each layer has the fewest states that any trellis could" (seed: Int) {
   matrix = draw.small_matrix(seed)
   plan = Code.new(matrix).plan(Options { order_tries: each(0, 100) })
-  expect plan.order().sorted() == List.filled_by(matrix[0].size, bit => bit)
+  expect plan.order().sorted() == column_order(matrix[0].size)
 
   fewest = model.fewest_states_by_layer(matrix, plan.order())
   expect plan.widths.map(width => 1 << width) == fewest
@@ -28,7 +29,7 @@ test "a code is accepted at its limit, and refused just under it" (seed: Int) {
 
 test "a refusal says how many states are needed, even if no integer could hold that" {
   var message = ""
-  _ = sent_twice(100).plan(Options { order_tries: 0 }) catch e { message = "{e}" }
+  _ = sent_twice(100).plan(no_tries) catch e { message = "{e}" }
 
   // That's 3 * 2^100 - 2.
   expect message
@@ -46,7 +47,7 @@ test "a refusal points to a better order, as well as to the limit" {
       + "(more order_tries, or a bit order of your own, may need fewer)"
 
   alternating = List.filled_by(516, at => 258 * (at % 2) + at / 2)
-  expect code.plan_from(alternating, Options { order_tries: 0 }).states == 3070
+  expect code.plan_from(alternating, no_tries).states == 3070
 }
 
 test "every refusal gives its two numbers and the other way out, however it came about" (
@@ -54,7 +55,7 @@ test "every refusal gives its two numbers and the other way out, however it came
 ) {
   code = Code.new(draw.small_matrix(seed))
   var rng = random.stream(seed, 1)
-  order = draw.random_order(edit rng, code.length())
+  order = random_order(edit rng, code.length())
   options = Options { max_states: rng.between(1, code.length()), order_tries: each(0, 100) }
   _ = (if each(false, true) {
     code.plan_from(order, options)
@@ -71,18 +72,18 @@ test "every refusal gives its two numbers and the other way out, however it came
 }
 
 test "billions of states can be planned, since a plan doesn't allocate them" {
-  options = Options { max_states: 1 << 32, order_tries: 0 }
+  options = Options { ..no_tries, max_states: 1 << 32 }
   expect sent_twice(30).plan(options).states == 3 * (1 << 30) - 2
   expect sent_twice(31).plan(options) fails TooManyStates { .. }
 }
 
 test "with no tries, the order is the matrix's own" {
-  expect sent_twice(3).plan(Options { order_tries: 0 }).order() == [0, 1, 2, 3, 4, 5]
+  expect sent_twice(3).plan(no_tries).order() == [0, 1, 2, 3, 4, 5]
 }
 
 test "the search finds the Golay code's best order, whose widths are published" {
   code = Code.new(codes.golay())
-  expect code.plan(Options { order_tries: 0 }).states == 12_286
+  expect code.plan(no_tries).states == 12_286
   expect code.plan().widths
     == [0, 1, 2, 3, 4, 5, 6, 7, 6, 7, 8, 9, 8, 9, 8, 7, 6, 7, 6, 5, 4, 3, 2, 1, 0]
 }
@@ -94,14 +95,14 @@ test "the default search narrows BCH codes as far as the README says" {
   (length, generator, in_own_order, narrowed) =
     each((63, 0x782cf, 7_864_318, 344_318), (127, 0x4377, 1_671_166, 789_214))
   code = Code.new(codes.cyclic(length, u64(generator)))
-  expect code.plan(Options { max_states: 1 << 32, order_tries: 0 }).states == in_own_order
+  expect code.plan(Options { ..no_tries, max_states: 1 << 32 }).states == in_own_order
   expect code.plan().states <= narrowed
 }
 
 fn with_columns_shuffled(matrix: Matrix, seed: Int) -> Matrix {
-  var order = List.filled_by(matrix[0].size, bit => bit), rng = random.new(seed)
-  rng.shuffle(edit order)
-  matrix.map(row => order.map(bit => row[bit]))
+  var rng = random.new(seed)
+  order = random_order(edit rng, matrix[0].size)
+  matrix.map(row => model.bits_at(row, order))
 }
 
 // A Reed-Muller code's standard order is known to be its best.
@@ -109,10 +110,10 @@ test "the default search undoes the shuffling of a Reed-Muller code" {
   set_time_limit(120s)
   (variables, fewest) = each((5, 4798), (6, 324_862))
   matrix = codes.reed_muller(variables, 2)
-  expect Code.new(matrix).plan(Options { order_tries: 0 }).states == fewest
+  expect Code.new(matrix).plan(no_tries).states == fewest
 
   code = Code.new(with_columns_shuffled(matrix, each(1, 3)))
-  expect code.plan(Options { max_states: 10 * fewest, order_tries: 0 }) fails TooManyStates { .. }
+  expect code.plan(Options { ..no_tries, max_states: 10 * fewest }) fails TooManyStates { .. }
   expect code.plan().states == fewest
 }
 
@@ -123,7 +124,7 @@ test "a code that's far over the limit in its own order is accepted in a better 
 test "a long code is accepted at the states of the order that's found, and refused just under" {
   set_time_limit(120s)
   code = sent_twice(300)
-  expect code.plan(Options { order_tries: 0 }) fails TooManyStates { .. }
+  expect code.plan(no_tries) fails TooManyStates { .. }
 
   states = code.plan().states
   expect states <= 1129

@@ -2,6 +2,7 @@ import random
 import sim
 import trellis { Code, Options, PositionError }
 import ../examples/codes
+import ./common { random_order }
 import ./draw
 import ./helpers { bits, demo_code, hamming }
 import ./model
@@ -45,7 +46,7 @@ test "any list of the right size is judged as it would be by trying every word" 
   (code, words) = (Code.new(matrix), model.codewords(matrix))
   var rng = random.stream(seed, 1)
   for _ in 0..4 {
-    positions: List<Int> = draw.random_order(edit rng, code.length())[..code.dimension()]
+    positions: List<Int> = random_order(edit rng, code.length())[..code.dimension()]
       .map(position => if rng.chance(0.2) { rng.between(-1, code.length()) } else { position })
     if first_refusal(words, positions) is some(refusal) {
       expect code.with_message_positions(positions) fails refusal
@@ -60,7 +61,7 @@ test "a code with chosen positions has the same words, each with its message the
   words = model.codewords(matrix)
   var code = Code.new(matrix), rng = random.stream(seed, 1)
   for _ in 0..2 {
-    positions = model.free_positions(words, draw.random_order(edit rng, code.length()))
+    positions = model.free_positions(words, random_order(edit rng, code.length()))
     code = code.with_message_positions(positions)
     expect code.message_positions() == positions
     expect model.all_words(code.length()).filter(word => code.has(word)) == words
@@ -75,8 +76,7 @@ test "choosing positions changes no plan, count or decoded word, even in a tie" 
   matrix = draw.small_matrix(seed)
   code = Code.new(matrix)
   var rng = random.stream(seed, 1)
-  positions =
-    model.free_positions(model.codewords(matrix), draw.random_order(edit rng, code.length()))
+  positions = model.free_positions(model.codewords(matrix), random_order(edit rng, code.length()))
   options = Options { order_tries: each(0, 100) }
   var before = code.plan(options).build()
   var after = code.with_message_positions(positions).plan(options).build()

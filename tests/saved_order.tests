@@ -5,10 +5,11 @@
 import random
 import trellis { Code, Options, Plan }
 import ../examples/codes
+import ./common { no_tries, random_order }
 import ./draw
 
 fn expect_the_same_plan_again(code: Code, first: Plan, received: [List<i32>]) {
-  again = code.plan_from(first.order(), Options { order_tries: 0 })
+  again = code.plan_from(first.order(), no_tries)
   expect again.order() == first.order()
   expect again.widths == first.widths and again.states == first.states
   expect again.decoding_bytes() == first.decoding_bytes()
@@ -47,6 +48,6 @@ test "any plan's order gives that plan again, even in ties" (seed: Int) {
   received = with_many_ties(edit rng, code.length())
   expect_the_same_plan_again(code, code.plan(options), received)
 
-  start = draw.random_order(edit rng, code.length())
+  start = random_order(edit rng, code.length())
   expect_the_same_plan_again(code, code.plan_from(start, options), received)
 }
