@@ -56,6 +56,9 @@ pub fn extended(matrix: Matrix) -> Matrix {
 // The extended Golay code, which has 24 bits and dimension 12.
 pub fn golay() -> Matrix { extended(cyclic(23, 0xc75)) }
 
+// A generator matrix of the Golay code that isn't extended, which has 23 bits.
+pub fn golay_generator() -> Matrix { shifts(23, [1, 0, 1, 0, 1, 1, 1, 0, 0, 0, 1, 1]) }
+
 // The Reed-Muller code of 2^variables bits whose checks are the products of up to `degree`
 // variables. With 6 and 2, it has 64 bits and dimension 42.
 pub fn reed_muller(variables: Size, degree: Size) -> Matrix {

@@ -3,7 +3,7 @@ import trellis { Candidate, Code, Options, TooManyBytes }
 import ../examples/codes
 import ./common { no_tries }
 import ./draw
-import ./helpers { build, nat, sent_twice }
+import ./helpers { build, golay_counts, hamming, nat, sent_twice }
 import ./model
 
 test "a count is refused just under its need, and then made at it" (seed: Int) {
@@ -16,7 +16,7 @@ test "a count is refused just under its need, and then made at it" (seed: Int) {
 }
 
 test "the Hamming code is counted with any limit from 640 bytes up" {
-  graph = Code.parse("1101100\n1011010\n0111001").plan().build()
+  graph = hamming().plan().build()
   expect graph.count_by_weight(max_bytes: 639) fails refusal
     and "{refusal}" == "counting needs 640 bytes, but max_bytes is 639"
   expect graph.count_by_weight(0) fails TooManyBytes { needed: 640, max_bytes: 0 }
@@ -30,9 +30,7 @@ test "the Hamming code is counted with any limit from 640 bytes up" {
 
 test "the limit is on what the Golay code needs in the order that was planned" {
   code = Code.new(codes.golay())
-  published = Map.of_pairs([(0, 1), (8, 759), (12, 2576), (16, 759), (24, 1)])
-  expect code.plan().build().count_by_weight(114_688)
-    == List.filled_by(25, weight => nat(published.get(weight) else 0))
+  expect code.plan().build().count_by_weight(114_688) == golay_counts()
   expect code.plan(no_tries).build().count_by_weight(114_688) fails TooManyBytes {
     needed: 851_968,
     max_bytes: 114_688,

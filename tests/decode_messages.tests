@@ -3,7 +3,7 @@ import trellis { Code, DecodedMessages, MessageCandidate, Options }
 import ../examples/codes
 import ./common { no_tries, random_order }
 import ./draw
-import ./helpers { bits, hamming }
+import ./helpers { bits, hamming, noisy_golay_word }
 import ./model
 
 fn decode(code: Code, confidences: [i32]) -> DecodedMessages {
@@ -28,11 +28,8 @@ test "with other positions, the same words have other messages" {
 }
 
 test "the Golay code gets its message back through three errors" {
-  code = Code.from_generator(codes.shifts(23, bits("101011100011")))
-  decoded = decode(code, [
-    1, 10, 10, -10, 10, -2, -10, -10, 10, 10, -10, 3, 10, 10, 10, 10, -10, -4, 10, -10, 10, 10, 10,
-  ])
-
+  code = Code.from_generator(codes.golay_generator())
+  decoded = decode(code, noisy_golay_word)
   expect decoded.best == candidate("101100111000", "10010011001100001001000", 180)
   expect decoded.runner_up?.message == bits("000100100100") and decoded.runner_up?.score == 140
 }

@@ -7,7 +7,7 @@ import ./helpers { bits, nat, rows }
 import ./model
 
 test "the Golay code encodes by the rows that it's made from" {
-  generator = codes.shifts(23, bits("101011100011"))
+  generator = codes.golay_generator()
   code = Code.from_generator(generator)
   expect code.message_positions() is none
   expect generator.size == 12 and code.generator() == generator

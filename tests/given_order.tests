@@ -3,7 +3,7 @@ import trellis { Code, Options, OrderError, TooManyStates }
 import ../examples/codes
 import ./common { column_order, no_tries, random_order }
 import ./draw
-import ./helpers { bits, demo_code, hamming, nat, rows, sent_twice }
+import ./helpers { demo_code, hamming, nat, noisy_golay_word, rows, sent_twice }
 import ./model
 
 fn refusal(code: Code, order: [Int], max_states: Size) -> TooManyStates? {
@@ -11,7 +11,7 @@ fn refusal(code: Code, order: [Int], max_states: Size) -> TooManyStates? {
   none
 }
 
-test "with no tries, the plan has the order that's given, and the limit applies to that" {
+test "with no tries, a given order that beats the columns' is kept, and the limit applies to it" {
   order: List<Int> = [1, 3, 10, 13, 7, 9, 6, 11, 15, 12, 8, 4, 14, 2, 5, 0]
   plan = demo_code().plan_from(order, Options { ..no_tries, max_states: 118 })
   expect plan.order() == order and plan.states == 118
@@ -21,15 +21,12 @@ test "with no tries, the plan has the order that's given, and the limit applies 
 }
 
 test "a code that's made from a generator decodes to its messages in a given order" {
-  code = Code.from_generator(codes.shifts(23, bits("101011100011")))
+  code = Code.from_generator(codes.golay_generator())
   order = [9, 16, 21, 7, 8, 19, 0, 5, 22, 4, 14, 15, 20, 1, 17, 10, 18, 13, 2, 6, 3, 12, 11]
   var graph = code.plan_from(order, no_tries).build()
   expect graph.plan.states == 2174
 
-  decoded = graph.decode_messages([
-    1, 10, 10, -10, 10, -2, -10, -10, 10, 10, -10, 3, 10, 10, 10, 10, -10, -4, 10, -10, 10, 10, 10,
-  ])
-
+  decoded = graph.decode_messages(noisy_golay_word)
   second = decoded.runner_up else panic("the code has many words")
   expect "{decoded.best}" == "101100111000 (word 10010011001100001001000, score 180)"
   expect "{second}" == "000100100100 (word 00010111001010011101100, score 140)"

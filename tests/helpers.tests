@@ -1,3 +1,5 @@
+// Codes, known answers and short ways to write values, which several files of tests use.
+
 import big { Nat }
 import trellis { Code, Options, Trellis }
 import ../examples/codes { Matrix }
@@ -31,4 +33,15 @@ pub fn demo_code() -> Code {
     0101010010011100
     1111111111111111
     """)
+}
+
+// The word for 101100111000 under `codes.golay_generator()`, received with three bits wrong.
+pub const noisy_golay_word: List<i32> = [
+  1, 10, 10, -10, 10, -2, -10, -10, 10, 10, -10, 3, 10, 10, 10, 10, -10, -4, 10, -10, 10, 10, 10,
+]
+
+// The published counts by weight of `codes.golay()`.
+pub fn golay_counts() -> List<Nat> {
+  published = Map.of_pairs([(0, 1), (8, 759), (12, 2576), (16, 759), (24, 1)])
+  List.filled_by(25, weight => nat(published.get(weight) else 0))
 }

@@ -4,7 +4,7 @@ import trellis { Code, Options, TooManyStates }
 import ../examples/codes { Matrix }
 import ./common { column_order, no_tries, random_order }
 import ./draw
-import ./helpers { sent_twice }
+import ./helpers { nat, sent_twice }
 import ./model
 
 test "each layer has the fewest states that any trellis could" (seed: Int) {
@@ -23,8 +23,13 @@ test "a code is accepted at its limit, and refused just under it" (seed: Int) {
   states = code.plan(Options { order_tries }).states
   expect code.plan(Options { max_states: states, order_tries }).states == states
 
-  refusal = TooManyStates { needed: Nat.from_u64(u64(states)), max_states: states - 1 }
+  refusal = TooManyStates { needed: nat(states), max_states: states - 1 }
   expect code.plan(Options { max_states: states - 1, order_tries }) fails refusal
+}
+
+fn refusal_text(needed: Str, max_states: Size) -> Text {
+  "the trellis needs {needed} states, but max_states is {max_states} "
+    + "(more order_tries, or a bit order of your own, may need fewer)"
 }
 
 test "a refusal says how many states are needed, even if no integer could hold that" {
@@ -32,9 +37,7 @@ test "a refusal says how many states are needed, even if no integer could hold t
   _ = sent_twice(100).plan(no_tries) catch e { message = "{e}" }
 
   // That's 3 * 2^100 - 2.
-  expect message
-    == "the trellis needs 3802951800684688204490109616126 states, but max_states is 4194304 "
-      + "(more order_tries, or a bit order of your own, may need fewer)"
+  expect message == refusal_text("3802951800684688204490109616126", 4_194_304)
 }
 
 test "a refusal points to a better order, as well as to the limit" {
@@ -42,9 +45,7 @@ test "a refusal points to a better order, as well as to the limit" {
   code = Code.from_generator(codes.two_streams(256))
   var message = ""
   _ = code.plan() catch e { message = "{e}" }
-  expect message
-    == "the trellis needs 19207750 states, but max_states is 4194304 "
-      + "(more order_tries, or a bit order of your own, may need fewer)"
+  expect message == refusal_text("19207750", 4_194_304)
 
   alternating = List.filled_by(516, at => 258 * (at % 2) + at / 2)
   expect code.plan_from(alternating, no_tries).states == 3070
@@ -62,9 +63,7 @@ test "every refusal gives its two numbers and the other way out, however it came
   } else {
     code.plan(options)
   }) catch TooManyStates(refusal) {
-    expect "{refusal}"
-      == "the trellis needs {refusal.needed} states, but max_states is {options.max_states} "
-        + "(more order_tries, or a bit order of your own, may need fewer)"
+    expect "{refusal}" == refusal_text("{refusal.needed}", options.max_states)
     return
   }
 
@@ -130,7 +129,7 @@ test "a long code is accepted at the states of the order that's found, and refus
   expect states <= 1129
   expect code.plan(Options { max_states: states }).states == states
 
-  refusal = TooManyStates { needed: Nat.from_u64(u64(states)), max_states: states - 1 }
+  refusal = TooManyStates { needed: nat(states), max_states: states - 1 }
   expect code.plan(Options { max_states: states - 1 }) fails refusal
 }
 

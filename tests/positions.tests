@@ -28,7 +28,7 @@ test "a list is refused for its size, or else for its first bad position" {
   expect hamming().with_message_positions([0, far, 1, 2]) fails :outside(far)
 }
 
-// Goes through the list as the ticket words it.
+// Judges each position in turn, by comparing the words themselves.
 fn first_refusal(words: [List<u8>], positions: [Int]) -> PositionError? {
   var taken = List<Size>()
   for position in positions {

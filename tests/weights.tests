@@ -1,7 +1,7 @@
 import big { Nat }
 import ../examples/codes { Matrix }
 import ./draw
-import ./helpers { build, nat }
+import ./helpers { build, golay_counts, nat }
 import ./model
 
 fn counts_of(matrix: Matrix) -> List<Nat> { build(matrix).count_by_weight() }
@@ -24,10 +24,7 @@ test "the counts are those of a list of all the codewords" (seed: Int) {
   expect counts_of(matrix) == model.counts_by_weight(matrix).map(count => nat(count))
 }
 
-test "the Golay code has its published counts" {
-  published = Map.of_pairs([(0, 1), (8, 759), (12, 2576), (16, 759), (24, 1)])
-  expect counts_of(codes.golay()) == List.filled_by(25, weight => nat(published.get(weight) else 0))
-}
+test "the Golay code has its published counts" { expect counts_of(codes.golay()) == golay_counts() }
 
 test "counts are exact on both sides of 64 and 128 bits" {
   length = each(63, 64, 65, 68, 69, 127, 128, 133, 200)
