@@ -10,6 +10,7 @@ import ./internal/checks { Checks, are_same_code, meets, meets_all, order_of }
 import ./internal/encoder { Encoder, has_only, single_bits_generate_all }
 import ./internal/generator
 import ./internal/orders
+import ./internal/scores
 import ./internal/search
 import ./internal/sections { Section, are_chained, bits_read, has_path, is_spliced, merges_in }
 import ./internal/sizes
@@ -557,8 +558,8 @@ fn bits_text(bits: [u8]) -> Text { bits.map(bit => "{bit}").join("") }
 // There's no runner-up only if the code has a single codeword. On a tie, the two scores are equal.
 pub data Decoded { best: Candidate, runner_up: Candidate? }
 
-// The most that the magnitudes of a word's confidences may add up to. Scores are summed in 32 bits.
-pub const max_total_confidence = 0x7fff_ffff
+// The most that the magnitudes of a word's confidences may add up to, which is 2^31 - 1.
+pub const max_total_confidence = scores.max_magnitude
 
 pub type DecodeError = wrong_length(given: Int, expected: Int) | too_confident
 
@@ -602,27 +603,7 @@ pub fn Trellis.decode(edit self, confidences: [i32]) -> Decoded fails DecodeErro
   }
 
   if confidences.size != @sections.size { fail :wrong_length(confidences.size, @sections.size) }
-  var magnitude = 0, zero_score = 0
-  for at, confidence in confidences {
-    invariant magnitude == words.total_magnitude(confidences[..at])
-      and zero_score == confidences[..at].sum()
-    invariant zero_score.abs() <= magnitude <= at * (1 << 31)
-
-    magnitude += confidence.abs()
-    zero_score += confidence
-  }
-
-  if magnitude > max_total_confidence { fail :too_confident }
-
-  // Each 1 turns a confidence that was added into one that's subtracted.
-  prove every word: List<u8> {
-    if word.size == confidences.size {
-      score_of(word, confidences) == zero_score - 2 * viterbi.cost_of(word, confidences)
-    }
-  } by {
-    viterbi.scores_follow_costs(word, confidences)
-  }
-
+  zero_score = scores.score_of_zeros(confidences) else fail :too_confident
   (best, second) = @costs.two_cheapest(@sections, confidences)
   Decoded {
     best: Candidate { word: best.word, score: zero_score - 2 * best.cost },
