@@ -8,6 +8,7 @@ import big { Nat }
 import bitset { BitSet }
 import ./internal/checks { Checks, are_same_code, meets, meets_all, order_of }
 import ./internal/encoder { Encoder, has_only, single_bits_generate_all }
+import ./internal/errors
 import ./internal/generator
 import ./internal/orders
 import ./internal/scores
@@ -18,6 +19,16 @@ import ./internal/systematic { Systematic }
 import ./internal/viterbi { CostTable }
 import ./internal/weights
 import ./internal/words { all_words, is_word, meets_matrix, meets_row, score_of, weight_of }
+
+pub type MatrixError = errors.MatrixError
+pub type DependentRow = errors.DependentRow
+pub type PositionError = errors.PositionError
+pub type EncodeError = errors.EncodeError
+pub type ReadError = errors.ReadError
+pub type OrderError = errors.OrderError
+pub type TooManyStates = errors.TooManyStates
+pub type DecodeError = errors.DecodeError
+pub type TooManyBytes = errors.TooManyBytes
 
 // The words that meet every check of a parity-check matrix, and the message that each one carries.
 pub type Code { checks: Checks, encoder: Frozen<Encoder> }
@@ -33,19 +44,6 @@ pub spec fn Code.is_codeword(self, word: [u8]) -> Bool {
 
 pub spec fn Code.encodes(self, message: [u8], word: [u8]) -> Bool {
   @encoder.encodes(message, word)
-}
-
-// Rows and columns count from 1.
-pub type MatrixError = empty | uneven_row(row: Int) | not_a_bit(row: Int, column: Int)
-
-MatrixError is Shown {
-  fn text(self) -> Text {
-    match self {
-      :empty => "the matrix needs at least one row and one column"
-      :uneven_row(row) => "row {row} isn't as long as the first row"
-      :not_a_bit(row, column) => "row {row}, column {column} isn't 0 or 1"
-    }
-  }
 }
 
 // Takes the rows of a parity-check matrix. They needn't be independent.
@@ -64,9 +62,6 @@ pub fn Code.new(rows: [List<u8>]) -> Code fails MatrixError {
   reduced = checks.reduce(checks.own_order(rows[0].size), rows.map(row => checks.ones_of(row)))
   Code { encoder: Frozen.of(Encoder.from_systematic(Systematic.new(reduced))), checks: reduced }
 }
-
-// This holds the first `row` that's zero or a sum of earlier rows, counted from 1.
-pub type DependentRow = generator.DependentRow
 
 // Takes the rows of a generator matrix. A message's word is the sum of the rows where it has a 1.
 pub fn Code.from_generator(rows: [List<u8>]) -> Code fails MatrixError | DependentRow {
@@ -135,10 +130,6 @@ pub fn Code.has(self, word: [u8]) -> Bool {
 // Where each bit of a message appears in its word. A code that's made from a generator has none.
 pub fn Code.message_positions(self) -> List<Size>? { @encoder.positions() }
 
-// This is wrong_count(given, needed), or else outside, repeated or fixed, with the first bad
-// position.
-pub type PositionError = systematic.PositionError
-
 // Returns a code with the same words, which has bit i of a message at `positions[i]`.
 pub fn Code.with_message_positions(self, positions: [Int]) -> Code fails PositionError {
   claim terminates
@@ -151,19 +142,6 @@ pub fn Code.with_message_positions(self, positions: [Int]) -> Code fails Positio
   Code {
     checks: @checks,
     encoder: Frozen.of(Encoder.from_systematic(Systematic.at(@checks, positions))),
-  }
-}
-
-// Positions count from 0.
-pub type EncodeError = wrong_length(given: Int, expected: Int) | not_a_bit(position: Int)
-
-EncodeError is Shown {
-  fn text(self) -> Text {
-    match self {
-      :wrong_length(given, expected) =>
-        "the message has {given.with_noun("bit", "bits")}, but needs {expected}"
-      :not_a_bit(position) => "position {position} of the message isn't 0 or 1"
-    }
   }
 }
 
@@ -181,22 +159,6 @@ pub fn Code.encode(self, message: [u8]) -> List<u8> fails EncodeError {
   if message.size != @dimension() { fail :wrong_length(message.size, @dimension()) }
   if message.find_where(bit => bit > 1) is some(at) { fail :not_a_bit(at) }
   @encoder.encode(message)
-}
-
-pub type ReadError =
-  | wrong_length(given: Int, expected: Int)
-  | not_a_bit(position: Int)
-  | not_a_codeword
-
-ReadError is Shown {
-  fn text(self) -> Text {
-    match self {
-      :wrong_length(given, expected) =>
-        "the word has {given.with_noun("bit", "bits")}, but needs {expected}"
-      :not_a_bit(position) => "position {position} of the word isn't 0 or 1"
-      :not_a_codeword => "the word isn't a codeword"
-    }
-  }
 }
 
 // Returns the message of a codeword. It never corrects a word.
@@ -270,15 +232,6 @@ pub data Options {
   order_tries: Size = 20_000,
 }
 
-pub data TooManyStates { needed: Nat, max_states: StateLimit }
-
-TooManyStates is Shown {
-  fn text(self) -> Text {
-    "the trellis needs {@needed} states, but max_states is {@max_states} "
-      + "(more order_tries, or a bit order of your own, may need fewer)"
-  }
-}
-
 // A trellis that has been measured and found to be within the limit, but hasn't been built.
 pub type Plan {
   checks: Checks,
@@ -333,9 +286,6 @@ pub fn Code.plan(self, options: Options = Options {}) -> Plan fails TooManyState
   found = search.narrowest(@checks, options.order_tries)
   @plan_in(narrower(@checks, found), options.max_states)
 }
-
-// This is wrong_count(given, needed), or else outside or repeated, with the first bad column.
-pub type OrderError = orders.OrderError
 
 // Plans as `plan` does, but starts from this order, which has the form of a plan's `order()`. If
 // the order of the columns has fewer states than the one that the tries reach, it plans in that.
@@ -561,17 +511,6 @@ pub data Decoded { best: Candidate, runner_up: Candidate? }
 // The most that the magnitudes of a word's confidences may add up to, which is 2^31 - 1.
 pub const max_total_confidence = scores.max_magnitude
 
-pub type DecodeError = wrong_length(given: Int, expected: Int) | too_confident
-
-DecodeError is Shown {
-  fn text(self) -> Text {
-    match self {
-      :wrong_length(given, expected) => "got {given} confidences for a code of {expected} bits"
-      :too_confident => "the confidences' magnitudes add up to more than {max_total_confidence}"
-    }
-  }
-}
-
 // Finds the two codewords with the highest scores. A positive confidence favors 0, a negative one
 // favors 1, and zero says nothing, as with log-likelihood ratios.
 pub fn Trellis.decode(edit self, confidences: [i32]) -> Decoded fails DecodeError {
@@ -664,16 +603,7 @@ fn Plan.with_message(self, take candidate: Candidate) -> MessageCandidate {
   MessageCandidate { message: @encoder.message_of(word), word, score }
 }
 
-// This is as wide as `counting_bytes()`, so any need can be given as the limit.
-pub type ByteLimit = i128 where it >= 0
-
-pub data TooManyBytes { needed: i128, max_bytes: ByteLimit }
-
-TooManyBytes is Shown {
-  fn text(self) -> Text {
-    "counting needs {@needed} bytes, but max_bytes is {@max_bytes}"
-  }
-}
+pub type ByteLimit = sizes.ByteLimit
 
 // Returns how many codewords have no ones, how many have one, and so on up to the code's length.
 // If the plan's `counting_bytes()` is over the limit, it fails before it allocates anything.

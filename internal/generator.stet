@@ -11,6 +11,7 @@ import ./checks {
   Check, Checks, each_check_closes_once, each_has_a_new_bit, is_in, is_odd, meets, meets_all,
   ones_of, order_of, own_order, reduce, word_of,
 }
+import ./errors { DependentRow }
 import ./parities {
   Parity, can_fill_in, closing_in, completions_are_equal, fill_in, filled_in, filling_in_meets_all,
   meets_parities,
@@ -58,13 +59,6 @@ pub spec fn Generator.is_for(self, checks: Checks) -> Bool {
       (is_word(word, @length) and meets_all(word, checks.rows))
         == any message: List<u8> { @encodes(message, word) }
     }
-}
-
-// Rows count from 1.
-pub data DependentRow { row: Int }
-
-DependentRow is Shown {
-  fn text(self) -> Text { "row {@row} is zero or a sum of earlier rows" }
 }
 
 // Returns the encoder for these rows, and the checks of its words.

@@ -7,48 +7,10 @@ import ./checks {
   Check, Checks, Column, each_check_closes_once, is_in, is_last, lists_each_bit_once, meets,
   meets_all, order_of, orders_list_each_bit_once,
 }
+import ./errors { OrderError }
 import ./parities { flipped, flips_change_parity }
 import ./sizes { states_in }
-import ./words { has_one, is_word }
-
-// Columns count from 0.
-pub type OrderError =
-  | wrong_count(given: Int, needed: Int)
-  | outside(column: Int)
-  | repeated(column: Int)
-
-OrderError is Shown {
-  fn text(self) -> Text {
-    match self {
-      :wrong_count(given, needed) =>
-        "the order lists {given.with_noun("column", "columns")}, but needs {needed}"
-      :outside(column) => "column {column} in the order is outside the word"
-      :repeated(column) => "column {column} in the order is repeated"
-    }
-  }
-}
-
-// The column that's listed here is in the word, and wasn't listed earlier.
-spec fn is_new(order: [Int], at: Int, length: Int) -> Bool {
-  0 <= at < order.size and 0 <= order[at] < length and not order[..at].has(order[at])
-}
-
-// The error gives both sizes, or else the first bad column and what's wrong with it.
-pub spec fn OrderError.is_for(self, order: [Int], length: Int) -> Bool {
-  match self {
-    :wrong_count(given, needed) => given == order.size and needed == length and given != needed
-    :outside(column) => is_first_bad(column, order, length) and not 0 <= column < length
-    :repeated(column) => is_first_bad(column, order, length) and 0 <= column < length
-  }
-}
-
-spec fn is_first_bad(column: Int, order: [Int], length: Int) -> Bool {
-  order.size == length and any at in 0..length {
-    order[at] == column
-      and not is_new(order, at, length)
-      and every earlier in 0..at { is_new(order, earlier, length) }
-  }
-}
+import ./words { has_one, is_new, is_word }
 
 pub fn validate(order: [Int], length: Size) fails OrderError {
   claim succeeds == is_permutation(order, range_list(0, length))

@@ -6,6 +6,9 @@ import big { Nat }
 // A state is packed into a u32.
 pub type StateLimit = Int where 1 <= it <= 1 << 32
 
+// This is as wide as `counting_bytes()`, so any need can be given as the limit.
+pub type ByteLimit = i128 where it >= 0
+
 spec fn two_to_the(power: Int) -> Int {
   claim result >= 1
   claim if 0 <= power <= 32 { result == 1 << power }

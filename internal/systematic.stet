@@ -7,6 +7,7 @@ import ./checks {
   Checks, Column, each_check_closes_once, is_odd, meets, meets_all, order_of,
   orders_list_each_bit_once, reduce,
 }
+import ./errors { PositionError }
 import ./parities {
   Parity, can_fill_in, closing_in, completions_are_equal, fill_in, meets_parities,
 }
@@ -77,24 +78,6 @@ pub fn Systematic.new(checks: Checks) -> Systematic {
 
   proof each_check_closes_once(checks, order.size)
   Systematic { positions, parities: closing_in(checks, 0, checks.columns.size) }
-}
-
-pub type PositionError =
-  | wrong_count(given: Int, needed: Int)
-  | outside(position: Int)
-  | repeated(position: Int)
-  | fixed(position: Int)
-
-PositionError is Shown {
-  fn text(self) -> Text {
-    match self {
-      :wrong_count(given, needed) =>
-        "got {given.with_noun("position", "positions")} for a code that needs {needed}"
-      :outside(position) => "position {position} is outside the word"
-      :repeated(position) => "position {position} is repeated"
-      :fixed(position) => "position {position} is fixed by those listed before it"
-    }
-  }
 }
 
 // Reduces the checks in an order that starts with these positions, which shows if any is fixed.

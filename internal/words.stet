@@ -48,6 +48,11 @@ pub spec fn carries(word: [u8], message: [u8], positions: [Int]) -> Bool {
     and every index, at in positions { 0 <= at < word.size and word[at] == message[index] }
 }
 
+// The column that's listed here is in the word, and wasn't listed earlier.
+pub spec fn is_new(columns: [Int], at: Int, length: Int) -> Bool {
+  0 <= at < columns.size and 0 <= columns[at] < length and not columns[..at].has(columns[at])
+}
+
 pub spec fn confidence_at(confidences: [i32], at: Int) -> Int { confidences.get(at) else 0 }
 
 pub spec fn total_magnitude(confidences: [i32]) -> Int {
