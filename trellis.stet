@@ -10,6 +10,7 @@ import ./internal/checks { Checks, are_same_code, meets, meets_all, order_of }
 import ./internal/encoder { Encoder, has_only, single_bits_generate_all }
 import ./internal/errors
 import ./internal/generator
+import ./internal/matrix
 import ./internal/orders
 import ./internal/scores
 import ./internal/search
@@ -58,7 +59,7 @@ pub fn Code.new(rows: [List<u8>]) -> Code fails MatrixError {
     }
   }
 
-  validate_matrix(rows)
+  matrix.validate(rows)
   reduced = checks.reduce(checks.own_order(rows[0].size), rows.map(row => checks.ones_of(row)))
   Code { encoder: Frozen.of(Encoder.from_systematic(Systematic.new(reduced))), checks: reduced }
 }
@@ -74,47 +75,17 @@ pub fn Code.from_generator(rows: [List<u8>]) -> Code fails MatrixError | Depende
 
   claim if succeeds { result.encoder.is_generated_by(rows) }
 
-  validate_matrix(rows)
+  matrix.validate(rows)
   (by_rows, reduced) = generator.from_rows(rows, rows[0].size)
   Code { checks: reduced, encoder: Frozen.of(:by_rows(by_rows)) }
 }
 
-fn validate_matrix(rows: [List<u8>]) fails MatrixError {
-  if rows.is_empty() or rows[0].is_empty() { fail :empty }
-  for index, row in rows {
-    if row.find_where(bit => bit > 1) is some(at) { fail :not_a_bit(index + 1, at + 1) }
-    if row.size != rows[0].size { fail :uneven_row(index + 1) }
-  }
-}
-
-// Two rows that were read as one would make a valid matrix for some other code, so this has more
-// than the LF and CR LF of `lines`.
-const line_ends = ascii_set("\n\r\u{c}")
-const byte_order_mark = "\u{feff}"
-
 // Reads a matrix with a row of 0s and 1s on each line. Spaces, tabs and blank lines are ignored.
-pub fn Code.parse(text: Str) -> Code fails MatrixError { Code.new(parse_rows(text)) }
+pub fn Code.parse(text: Str) -> Code fails MatrixError { Code.new(matrix.parse_rows(text)) }
 
 // Reads a generator matrix, which is written as for `parse`.
 pub fn Code.parse_generator(text: Str) -> Code fails MatrixError | DependentRow {
-  Code.from_generator(parse_rows(text))
-}
-
-fn parse_rows(text: Str) -> List<List<u8>> fails MatrixError {
-  var rows = List<List<u8>>()
-  for line in text.trim_prefix(byte_order_mark).split_in(line_ends) {
-    if line.is_blank() { continue }
-    var row = List<u8>()
-    for symbol in line.bytes {
-      if symbol is ' ' | '\t' { continue }
-      if symbol is not '0' | '1' { fail :not_a_bit(rows.size + 1, row.size + 1) }
-      row.push(symbol - '0')
-    }
-
-    rows.push(row)
-  }
-
-  rows
+  Code.from_generator(matrix.parse_rows(text))
 }
 
 // The number of bits in a word.
