@@ -4,6 +4,8 @@
 
 pub module
 
+part internal/proofs/trellis
+
 import big { Nat }
 import bitset { BitSet }
 import ./internal/checks { Checks, are_same_code, meets, meets_all, order_of }
@@ -386,55 +388,6 @@ pub fn Plan.order(self) -> List<Size> {
   @checks.columns.map(column => column.bit)
 }
 
-// A layered graph with one path for each codeword. The states of a layer are numbered from 0, and
-// the first and last layers have only state 0.
-pub type Trellis { pub readonly plan: Plan, sections: List<Section>, costs: CostTable }
-  claim are_chained(@sections, @plan.widths) and @costs.widths == @plan.widths
-  claim bits_read(@sections) == order_of(@plan.checks.columns)
-  claim merges_in(@sections) + @plan.checks.rows.size == @sections.size
-  claim every word: List<u8> {
-    if word.size == @sections.size {
-      has_path(@sections, word) == meets_all(word, @plan.checks.rows)
-    }
-  }
-
-// Where a word's edges lead in this layer, or none if one of them is missing.
-pub spec fn Trellis.state_at(self, word: [u8], layer: Int) -> u32? {
-  require 0 <= layer < @plan.widths.size
-
-  sections.state_at(@sections, word, layer)
-}
-
-// These two say that the trellis is minimal. Each state has a codeword of its own, and any trellis
-// that put two of those in one state would have a path for a word that isn't a codeword.
-pub proof fn every_state_is_used(graph: Trellis, layer: Size, state: u32) {
-  require layer < graph.plan.widths.size, state < 1 << graph.plan.widths[layer]
-
-  claim any word: List<u8> {
-    graph.plan.is_codeword(word) and graph.state_at(word, layer) == state
-  }
-
-  sections.every_state_is_on_a_path(graph.sections, graph.plan.widths, layer, state)
-}
-
-pub proof fn no_two_states_can_be_joined(
-  graph: Trellis,
-  layer: Size,
-  start: List<u8>,
-  ending: List<u8>,
-  word: List<u8>,
-) {
-  require layer < graph.plan.widths.size, graph.plan.is_codeword(ending)
-  require graph.state_at(start, layer) != graph.state_at(ending, layer)
-  require is_spliced(word, start, ending, order_of(graph.plan.checks.columns), layer)
-
-  claim not graph.plan.is_codeword(word)
-
-  if graph.plan.is_codeword(word) {
-    sections.splices_need_one_state(graph.sections, word, start, ending, layer)
-  }
-}
-
 // The size of the table that `build` allocates, and that each call of `decode` reuses.
 pub fn Plan.decoding_bytes(self) -> Size { viterbi.table_bytes(@widths) }
 
@@ -453,6 +406,26 @@ pub fn Plan.build(self) -> Trellis {
   claim if @decoding_bytes() returns told { result.costs.bytes() == told }
 
   Trellis { plan: self, sections: sections.from_checks(@checks), costs: CostTable.new(@widths) }
+}
+
+// A layered graph with one path for each codeword. The states of a layer are numbered from 0, and
+// the first and last layers have only state 0. internal/proofs/trellis.stet shows that it's
+// minimal.
+pub type Trellis { pub readonly plan: Plan, sections: List<Section>, costs: CostTable }
+  claim are_chained(@sections, @plan.widths) and @costs.widths == @plan.widths
+  claim bits_read(@sections) == order_of(@plan.checks.columns)
+  claim merges_in(@sections) + @plan.checks.rows.size == @sections.size
+  claim every word: List<u8> {
+    if word.size == @sections.size {
+      has_path(@sections, word) == meets_all(word, @plan.checks.rows)
+    }
+  }
+
+// Where a word's edges lead in this layer, or none if one of them is missing.
+pub spec fn Trellis.state_at(self, word: [u8], layer: Int) -> u32? {
+  require 0 <= layer < @plan.widths.size
+
+  sections.state_at(@sections, word, layer)
 }
 
 pub type Bit = sections.Bit
