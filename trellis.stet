@@ -9,6 +9,7 @@ part internal/proofs/trellis
 import big { Nat }
 import bitset { BitSet }
 import ./internal/checks { Checks, are_same_code, meets, meets_all, order_of }
+import ./internal/choice
 import ./internal/encoder { Encoder, has_only, single_bits_generate_all }
 import ./internal/errors
 import ./internal/generator
@@ -217,7 +218,7 @@ pub type Plan {
   claim @checks.has_widths(@widths) and @states == sizes.states_in(@widths)
   claim @widths.size <= @states <= 1 << 32
   // However it was made, it has no more states than its code has in the order of the columns.
-  claim orders.own_order_needs_at_least(@checks, @states)
+  claim choice.own_order_needs_at_least(@checks, @states)
   claim @encoder.is_for(@checks)
 
 pub spec fn Plan.is_codeword(self, word: [u8]) -> Bool {
@@ -257,7 +258,7 @@ pub fn Code.plan(self, options: Options = Options {}) -> Plan fails TooManyState
   claim if succeeds { identical(result.encoder, @encoder) }
 
   found = search.narrowest(@checks, options.order_tries)
-  @plan_in(narrower(@checks, found), options.max_states)
+  @plan_in(choice.narrower(@checks, found), options.max_states)
 }
 
 // Plans as `plan` does, but starts from this order, which has the form of a plan's `order()`. If
@@ -347,37 +348,26 @@ pub fn Code.plan_from(self, order: [Int], options: Options = Options {}) -> Plan
       }
     }
   } by {
-    orders.own_order_has_no_fewer(@checks, saved.checks, saved.states)
-    orders.the_order_decides_the_widths(start, saved.checks, saved.widths)
+    choice.own_order_has_no_fewer(@checks, saved.checks, saved.states)
+    choice.the_order_decides_the_widths(start, saved.checks, saved.widths)
   }
 
   found = search.narrowest(start, options.order_tries)
-  @plan_in(narrower(narrower(start, found), @checks), options.max_states)
-}
-
-// Keeps the first order unless an exact count shows that the other is better. The search only
-// estimates the states.
-fn narrower(kept: Checks, other: Checks) -> read Checks {
-  claim orders.is_no_wider(result, kept) and orders.is_no_wider(result, other)
-
-  (kept_widths, other_widths) = (kept.widths(), other.widths())
-  proof orders.widths_are_unique(kept, kept_widths)
-  proof orders.widths_are_unique(other, other_widths)
-  is_better = sizes.count_states(other_widths).compare(sizes.count_states(kept_widths)) < 0
-  if is_better { other } else { kept }
+  reached = choice.narrower(start, found)
+  @plan_in(choice.narrower(reached, @checks), options.max_states)
 }
 
 fn Code.plan_in(self, chosen: Checks, max_states: StateLimit) -> Plan fails TooManyStates {
   proved require chosen.columns.size == @checks.columns.size
     and are_same_code(chosen.rows, @checks.rows)
-  proved require orders.is_no_wider(chosen, @checks)
+  proved require choice.is_no_wider(chosen, @checks)
   claim if succeeds { identical(result.checks, chosen) }
 
   widths = chosen.widths()
   states = sizes.states_within(widths, max_states)
     else fail TooManyStates { needed: sizes.count_states(widths), max_states }
 
-  proof orders.own_order_needs_its_states(@checks, chosen, widths)
+  proof choice.own_order_needs_its_states(@checks, chosen, widths)
   Plan { checks: chosen, encoder: @encoder, widths, states }
 }
 

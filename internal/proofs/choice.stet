@@ -1,7 +1,7 @@
 // Why a code and an order decide the widths, whichever minimal-span form the checks are in. A check
 // closes just where no codeword has its first 1, and opens just where none has its last.
 
-part of orders
+part of choice
 
 // Check i has its last bit in this order at `ends[i]`, and no other check has its last bit there.
 spec fn are_ends(rows: [Check], order: [Int], ends: [Int]) -> Bool {
@@ -173,7 +173,7 @@ pub proof fn the_order_decides_the_widths(a: Checks, b: Checks, b_widths: [Size]
   widths_are_unique(b, b_widths)
 }
 
-pub proof fn widths_are_unique(checks: Checks, widths: [Size]) {
+proof fn widths_are_unique(checks: Checks, widths: [Size]) {
   require checks.has_widths(widths)
 
   claim every other: List<Size> {
