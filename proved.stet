@@ -151,7 +151,7 @@ pub fn decode_messages(code: Code, options: Options, confidences: [i32]) -> Deco
   graph.decode_messages(confidences)
 }
 
-// Any plan of a code comes back from its own order with no tries, if it's within the limit.
+// Any plan of a code comes back from its order with no tries, if it's within the limit.
 pub fn plan_again(code: Code, saved: Plan, max_states: StateLimit) -> Plan
     fails OrderError | TooManyStates {
   proved require saved.is_of(code)

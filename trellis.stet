@@ -36,7 +36,7 @@ pub type TooManyBytes = errors.TooManyBytes
 
 // The words that meet every check of a parity-check matrix, and the message that each one carries.
 pub type Code { checks: Checks, encoder: Frozen<Encoder> }
-  // The bits are still in the caller's own order, which `plan` compares its choice with.
+  // The bits are still in the order of the columns, which `plan` compares its choice with.
   claim order_of(@checks.columns) == range_list(0, @checks.columns.size)
   // Every message has a codeword, and every codeword has a message.
   claim @encoder.is_for(@checks)
@@ -63,7 +63,7 @@ pub fn Code.new(rows: [List<u8>]) -> Code fails MatrixError {
   }
 
   matrix.validate(rows)
-  reduced = checks.reduce(checks.own_order(rows[0].size), rows.map(row => checks.ones_of(row)))
+  reduced = checks.reduce(orders.column_order(rows[0].size), rows.map(row => checks.ones_of(row)))
   Code { encoder: Frozen.of(Encoder.from_systematic(Systematic.new(reduced))), checks: reduced }
 }
 
@@ -218,7 +218,7 @@ pub type Plan {
   claim @checks.has_widths(@widths) and @states == sizes.states_in(@widths)
   claim @widths.size <= @states <= 1 << 32
   // However it was made, it has no more states than its code has in the order of the columns.
-  claim choice.own_order_needs_at_least(@checks, @states)
+  claim choice.column_order_needs_at_least(@checks, @states)
   claim @encoder.is_for(@checks)
 
 pub spec fn Plan.is_codeword(self, word: [u8]) -> Bool {
@@ -234,9 +234,9 @@ pub spec fn Plan.is_of(self, code: Code) -> Bool {
 // Chooses a bit order, and measures its trellis. The memory that this takes depends only on the
 // size of the matrix.
 pub fn Code.plan(self, options: Options = Options {}) -> Plan fails TooManyStates {
-  spec in_own_order = sizes.states_in(@checks.widths())
+  spec in_column_order = sizes.states_in(@checks.widths())
   spec in_found_order = sizes.states_in(search.narrowest(@checks, options.order_tries).widths())
-  spec needed = min(in_own_order, in_found_order)
+  spec needed = min(in_column_order, in_found_order)
 
   // The code is judged by the best order that's found in all of the caller's tries.
   claim succeeds == (needed <= options.max_states)
@@ -244,14 +244,14 @@ pub fn Code.plan(self, options: Options = Options {}) -> Plan fails TooManyState
   claim if fails refusal { refusal.needed.value() == needed }
 
   claim if succeeds {
-    result.states <= options.max_states and result.states <= in_own_order
+    result.states <= options.max_states and result.states <= in_column_order
   }
 
   claim terminates
-  claim if in_own_order <= options.max_states { succeeds }
+  claim if in_column_order <= options.max_states { succeeds }
   claim if fails refusal {
     refusal.max_states == options.max_states
-      and options.max_states < refusal.needed.value() <= in_own_order
+      and options.max_states < refusal.needed.value() <= in_column_order
   }
 
   claim if succeeds { result.is_of(self) }
@@ -266,7 +266,7 @@ pub fn Code.plan(self, options: Options = Options {}) -> Plan fails TooManyState
 pub fn Code.plan_from(self, order: [Int], options: Options = Options {}) -> Plan
     fails OrderError | TooManyStates {
   spec is_order = is_permutation(order, range_list(0, @checks.columns.size))
-  spec in_own_order = sizes.states_in(@checks.widths())
+  spec in_column_order = sizes.states_in(@checks.widths())
   claim terminates
   claim (fails OrderError(_)) == not is_order
   claim if fails OrderError(error) { error.is_for(order, @checks.columns.size) }
@@ -276,7 +276,7 @@ pub fn Code.plan_from(self, order: [Int], options: Options = Options {}) -> Plan
     start = @checks.in_order(order)
     in_given_order = sizes.states_in(start.widths())
     in_found_order = sizes.states_in(search.narrowest(start, options.order_tries).widths())
-    needed = min(min(in_given_order, in_found_order), in_own_order)
+    needed = min(min(in_given_order, in_found_order), in_column_order)
     succeeds == (needed <= options.max_states)
       and (if succeeds { result.states == needed })
       and if fails TooManyStates(refusal) {
@@ -285,8 +285,8 @@ pub fn Code.plan_from(self, order: [Int], options: Options = Options {}) -> Plan
   }
 
   // Giving an order never makes things worse than the order of the columns does.
-  claim if is_order and in_own_order <= options.max_states { succeeds }
-  claim if succeeds { result.states <= in_own_order }
+  claim if is_order and in_column_order <= options.max_states { succeeds }
+  claim if succeeds { result.states <= in_column_order }
 
   // The plan leaves this order only for one with fewer states.
   claim if succeeds and is_order {
@@ -301,7 +301,7 @@ pub fn Code.plan_from(self, order: [Int], options: Options = Options {}) -> Plan
     found = search.narrowest(start, options.order_tries)
     (in_given_order, in_found_order) =
       (sizes.states_in(start.widths()), sizes.states_in(found.widths()))
-    if in_own_order < min(in_given_order, in_found_order) {
+    if in_column_order < min(in_given_order, in_found_order) {
       identical(result.checks, @checks)
     } else {
       identical(result.checks, if in_found_order < in_given_order { found } else { start })
@@ -348,7 +348,7 @@ pub fn Code.plan_from(self, order: [Int], options: Options = Options {}) -> Plan
       }
     }
   } by {
-    choice.own_order_has_no_fewer(@checks, saved.checks, saved.states)
+    choice.column_order_has_no_fewer(@checks, saved.checks, saved.states)
     choice.the_order_decides_the_widths(start, saved.checks, saved.widths)
   }
 
@@ -367,7 +367,7 @@ fn Code.plan_in(self, chosen: Checks, max_states: StateLimit) -> Plan fails TooM
   states = sizes.states_within(widths, max_states)
     else fail TooManyStates { needed: sizes.count_states(widths), max_states }
 
-  proof choice.own_order_needs_its_states(@checks, chosen, widths)
+  proof choice.column_order_needs_its_states(@checks, chosen, widths)
   Plan { checks: chosen, encoder: @encoder, widths, states }
 }
 

@@ -87,13 +87,6 @@ pub spec fn are_same_code(a: [Check], b: [Check]) -> Bool {
   every word: List<u8> { meets_all(word, a) == meets_all(word, b) }
 }
 
-// The order that leaves each bit where the caller has it.
-pub fn own_order(length: Size) -> List<Int> {
-  claim result == range_list(0, length)
-
-  List.filled_by(length, bit => Int(bit))
-}
-
 // Adds rows to each other until they're in minimal-span form for this order of the bits, and drops
 // those that cancel out.
 pub fn reduce(order: [Int], take rows: List<BitSet>) -> Checks {
@@ -167,7 +160,7 @@ spec fn is_half_reduced(checks: [Check], columns: [Column], order: [Int], done: 
 }
 
 // Adds checks to a row until it opens where none of them does, or cancels out. The first
-// `unmoved` bits are in their own order, so a row's leading zeros there are skipped 64 at a time.
+// `unmoved` bits are where the caller has them, so leading zeros there are skipped 64 at a time.
 fn add_row(edit checks: List<Check>, edit columns: [Column], unmoved: Size, take row: BitSet) {
   spec order = order_of(old columns)
   proved require unmoved <= order.size and every at in 0..unmoved { order[at] == at }

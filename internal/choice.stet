@@ -4,9 +4,9 @@ part proofs/choice
 
 import bitset { BitSet }
 import ./checks {
-  Check, Checks, Column, each_check_closes_once, is_in, is_last, lists_each_bit_once, meets,
-  meets_all, order_of, orders_list_each_bit_once,
+  Check, Checks, Column, each_check_closes_once, is_in, is_last, meets, meets_all, order_of,
 }
+import ./orders { lists_each_bit_once, orders_list_each_bit_once }
 import ./parities { flipped, flips_change_parity }
 import ./sizes { count_states, states_in }
 import ./words { has_one, is_word }
@@ -24,19 +24,21 @@ pub fn narrower(kept: Checks, other: Checks) -> read Checks {
 }
 
 // The code of these checks has at least this many states in the order of the caller's columns.
-pub spec fn own_order_needs_at_least(checks: Checks, states: Int) -> Bool {
+pub spec fn column_order_needs_at_least(checks: Checks, states: Int) -> Bool {
   opaque
-  every own: Checks {
+  every by_columns: Checks {
     every widths: List<Size> {
-      if is_in_own_order(own, checks) and own.has_widths(widths) { states <= states_in(widths) }
+      if is_in_column_order(by_columns, checks) and by_columns.has_widths(widths) {
+        states <= states_in(widths)
+      }
     }
   }
 }
 
-// `own` is the same code as `checks`, in the order of the caller's columns.
-pub spec fn is_in_own_order(own: Checks, checks: Checks) -> Bool {
-  order_of(own.columns) == range_list(0, checks.columns.size)
-    and have_same_words(own.rows, checks.rows, checks.columns.size)
+// `by_columns` is the same code as `checks`, in the order of the caller's columns.
+pub spec fn is_in_column_order(by_columns: Checks, checks: Checks) -> Bool {
+  order_of(by_columns.columns) == range_list(0, checks.columns.size)
+    and have_same_words(by_columns.rows, checks.rows, checks.columns.size)
 }
 
 // The trellis of `a` has no more states than that of `b`.

@@ -9,9 +9,10 @@ part proofs/generator
 import bitset { BitSet }
 import ./checks {
   Check, Checks, each_check_closes_once, each_has_a_new_bit, is_in, is_odd, meets, meets_all,
-  ones_of, order_of, own_order, reduce, word_of,
+  ones_of, order_of, reduce, word_of,
 }
 import ./errors { DependentRow }
+import ./orders { column_order }
 import ./parities {
   Parity, can_fill_in, closing_in, completions_are_equal, fill_in, filled_in, filling_in_meets_all,
   meets_parities,
@@ -102,7 +103,7 @@ fn split(joint: Checks, length: Size) -> (Checks, List<Parity>) {
 
   within_word = closing_in(joint, 0, length)
   readers = closing_in(joint, length, joint.columns.size)
-  checks = reduce(own_order(length), within_word.map(parity => parity.check))
+  checks = reduce(column_order(length), within_word.map(parity => parity.check))
   proof each_check_closes_once(joint, end)
   prove checks.rows.size == within_word.size
   prove within_word.size + readers.size == joint.rows.size
@@ -125,7 +126,7 @@ fn joint_code(rows: [List<u8>], length: Size) -> Checks {
   checks = List.filled_by(length, at => joint_check(rows, length, at))
   spec unreduced = checks
   proof joint_checks_are_independent(checks, rows, length)
-  joint = reduce(own_order(length + rows.size), checks)
+  joint = reduce(column_order(length + rows.size), checks)
   proof joint_checks_compare_words(unreduced, joint.rows, rows, length)
   joint
 }

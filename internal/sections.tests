@@ -27,7 +27,7 @@ test "layers of 24 to 31 slots have a path for each codeword, and none for a wor
   length = matrix[0].size
   bits = column_order(length)
   rows = matrix.map(row => BitSet.of(bits.filter(at => row[at] == 1)))
-  sections = from_checks(checks.reduce(checks.own_order(length), rows))
+  sections = from_checks(checks.reduce(bits, rows))
   expect sections.map(section => section.width).max() == height
 
   var word = draw.random_wide_codeword(edit rng, matrix)

@@ -4,10 +4,10 @@ part proofs/systematic
 
 import bitset { BitSet }
 import ./checks {
-  Checks, Column, each_check_closes_once, is_odd, meets, meets_all, order_of,
-  orders_list_each_bit_once, reduce,
+  Checks, Column, each_check_closes_once, is_odd, meets, meets_all, order_of, reduce,
 }
 import ./errors { PositionError }
+import ./orders { orders_list_each_bit_once }
 import ./parities {
   Parity, can_fill_in, closing_in, completions_are_equal, fill_in, meets_parities,
 }
@@ -87,42 +87,27 @@ pub fn Systematic.at(checks: Checks, positions: [Int]) -> Systematic fails Posit
 
   length = checks.columns.size
   if positions.size != checks.dimension() { fail :wrong_count(positions.size, checks.dimension()) }
-  (order, usable) = order_starting_with(positions, length)
+
+  // A fixed position may come before one that's outside or repeated, and is then the one to name.
+  bad_entry = orders.first_bad_entry(positions, length)
+  usable = positions[..bad_entry?.at else positions.size]
+  order = orders.starting_with(usable, length)
   proof each_check_closes_once(checks, length)
   reordered = reduce(order, closing_in(checks, 0, length).map(parity => parity.check))
-  for index, position in positions {
-    invariant index <= usable
-      and every earlier in 0..index { reordered.columns[earlier].closer is none }
+  for index, position in usable {
+    invariant every earlier in 0..index { reordered.columns[earlier].closer is none }
 
-    if not 0 <= position < length { fail :outside(position) }
-    if index == usable { fail :repeated(position) }
     if reordered.columns[index].closer is not none { fail :fixed(position) }
   }
 
+  if bad_entry is some(bad) {
+    match bad.fault {
+      :outside => fail :outside(bad.column)
+      :repeated => fail :repeated(bad.column)
+    }
+  }
+
   Systematic.new(reordered)
-}
-
-// Lists the positions up to the first that's outside or repeated, and then the word's other bits.
-// Also returns how many of the positions it could use.
-fn order_starting_with(positions: [Int], length: Size) -> (List<Int>, Size) {
-  claim is_permutation(result.0, range_list(0, length))
-  claim result.1 <= min(positions.size, length) and result.0[..result.1] == positions[..result.1]
-
-  var order = List<Int>(), listed = BitSet.new()
-  for position in positions {
-    if not (0 <= position < length and listed.add(position)) { break }
-    order.push(position)
-  }
-
-  usable = order.size
-  for bit in 0..length {
-    invariant lists_once(order, listed, length) and every earlier in 0..bit { listed.has(earlier) }
-
-    if listed.add(bit) { order.push(bit) }
-  }
-
-  proof orders_list_each_bit_once(order, length)
-  (order, usable)
 }
 
 pub fn Systematic.encode(self, message: [u8]) -> List<u8> {

@@ -123,8 +123,12 @@ test "no plan has more states than the given order or that of the columns, or is
   var rng = random.stream(seed, 1)
   order = random_order(edit rng, matrix[0].size)
   in_given_order = model.fewest_states_by_layer(matrix, order).sum()
-  in_own_order = model.fewest_states_by_layer(matrix, column_order(order.size)).sum()
-  options = Options { max_states: min(in_given_order, in_own_order), order_tries: each(0, 3, 100) }
+  in_column_order = model.fewest_states_by_layer(matrix, column_order(order.size)).sum()
+  options = Options {
+    max_states: min(in_given_order, in_column_order),
+    order_tries: each(0, 3, 100),
+  }
+
   plan = Code.new(matrix).plan_from(order, options)
   expect plan.widths.map(width => 1 << width) == model.fewest_states_by_layer(matrix, plan.order())
   expect plan.states <= options.max_states
@@ -147,9 +151,13 @@ test "the tries are spent as they would be if the columns were in the given orde
   order = random_order(edit rng, 20)
   options = Options { order_tries: each(5, 100) }
   reached = Code.new(matrix.map(row => model.bits_at(row, order))).plan(options)
-  own = Code.new(matrix).plan(no_tries)
+  by_columns = Code.new(matrix).plan(no_tries)
   expect Code.new(matrix).plan_from(order, options).order()
-    == if own.states < reached.states { own.order() } else { reached.order().map(at => order[at]) }
+    == if by_columns.states < reached.states {
+      by_columns.order()
+    } else {
+      reached.order().map(at => order[at])
+    }
 }
 
 test "more tries can do worse, but not from the best order so far" {

@@ -4,7 +4,7 @@ import big { Nat }
 import trellis { Code, Options, Trellis }
 import ../examples/codes { Matrix }
 
-// A test runs once in the matrix's own order, and once after a short search for a better one.
+// A test runs once in the order of the columns, and once after a short search for a better one.
 pub fn build(matrix: Matrix) -> Trellis {
   Code.new(matrix).plan(Options { order_tries: each(0, 100) }).build()
 }

@@ -76,7 +76,7 @@ test "billions of states can be planned, since a plan doesn't allocate them" {
   expect sent_twice(31).plan(options) fails TooManyStates { .. }
 }
 
-test "with no tries, the order is the matrix's own" {
+test "with no tries, the order is that of the columns" {
   expect sent_twice(3).plan(no_tries).order() == [0, 1, 2, 3, 4, 5]
 }
 
@@ -91,10 +91,10 @@ test "the search finds the Golay code's best order, whose widths are published" 
 // lower them, but none should raise them.
 test "the default search narrows BCH codes as far as the README says" {
   set_time_limit(120s)
-  (length, generator, in_own_order, narrowed) =
+  (length, generator, in_column_order, narrowed) =
     each((63, 0x782cf, 7_864_318, 344_318), (127, 0x4377, 1_671_166, 789_214))
   code = Code.new(codes.cyclic(length, u64(generator)))
-  expect code.plan(Options { ..no_tries, max_states: 1 << 32 }).states == in_own_order
+  expect code.plan(Options { ..no_tries, max_states: 1 << 32 }).states == in_column_order
   expect code.plan().states <= narrowed
 }
 
@@ -116,7 +116,7 @@ test "the default search undoes the shuffling of a Reed-Muller code" {
   expect code.plan().states == fewest
 }
 
-test "a code that's far over the limit in its own order is accepted in a better one" {
+test "a code that's far over the limit in the order of its columns is accepted in a better one" {
   expect sent_twice(70).plan(Options { order_tries: 3000 }).states < 1000
 }
 
@@ -148,7 +148,7 @@ fn states_needed(code: Code, order_tries: Size) -> Nat {
 }
 
 // The search can't tell the widest layers of this code apart, and proposes a worse order.
-test "a refusal never asks for more states than the matrix's own order has" {
+test "a refusal never asks for more states than the order of the columns has" {
   var rng = random.new(4)
   code = Code.new(draw.random_matrix(edit rng, 962, 1928, 0.5))
   expect states_needed(code, 2).compare(states_needed(code, 0)) <= 0

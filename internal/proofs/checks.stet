@@ -39,30 +39,3 @@ pub proof fn each_check_closes_once(checks: Checks, end: Int) {
     }
   }
 }
-
-pub proof fn orders_list_each_bit_once(order: [Int], length: Int) {
-  require length >= 0
-
-  claim is_permutation(order, range_list(0, length)) == lists_each_bit_once(order, length)
-
-  if lists_each_bit_once(order, length) {
-    prove every bit in order + range_list(0, length) {
-      order.count_of(bit) == range_list(0, length).count_of(bit)
-    } by {
-      prove range_list(0, length)[bit] == bit
-      distinct_items_count_once(order, bit)
-    }
-  }
-}
-
-pub spec fn lists_each_bit_once(order: [Int], length: Int) -> Bool {
-  order.all_distinct(bit => bit)
-    and (every bit in order { 0 <= bit < length })
-    and every bit in 0..length { order.has(bit) }
-}
-
-proof fn distinct_items_count_once(items: [Int], item: Int) {
-  require items.all_distinct(each => each)
-
-  claim items.count_of(item) == Int(items.has(item))
-}

@@ -183,31 +183,33 @@ proof fn widths_are_unique(checks: Checks, widths: [Size]) {
   }
 }
 
-pub proof fn own_order_needs_its_states(own: Checks, checks: Checks, widths: List<Size>) {
-  require is_in_own_order(own, checks), is_no_wider(checks, own), checks.has_widths(widths)
+pub proof fn column_order_needs_its_states(by_columns: Checks, checks: Checks, widths: List<Size>) {
+  require is_in_column_order(by_columns, checks),
+    is_no_wider(checks, by_columns),
+    checks.has_widths(widths)
 
-  claim own_order_needs_at_least(checks, states_in(widths))
+  claim column_order_needs_at_least(checks, states_in(widths))
 
   prove every other: Checks {
     every other_widths: List<Size> {
-      if is_in_own_order(other, checks) and other.has_widths(other_widths) {
-        own.has_widths(other_widths)
+      if is_in_column_order(other, checks) and other.has_widths(other_widths) {
+        by_columns.has_widths(other_widths)
       }
     }
   } by {
-    prove every position in 0..own.columns.size {
-      own.columns[position].growth() == other.columns[position].growth()
+    prove every position in 0..by_columns.columns.size {
+      by_columns.columns[position].growth() == other.columns[position].growth()
     } by {
-      spans_are_shared(own, other, position)
-      spans_are_shared(other, own, position)
+      spans_are_shared(by_columns, other, position)
+      spans_are_shared(other, by_columns, position)
     }
   }
 }
 
-pub proof fn own_order_has_no_fewer(own: Checks, checks: Checks, states: Int) {
-  require is_in_own_order(own, checks), own_order_needs_at_least(checks, states)
+pub proof fn column_order_has_no_fewer(by_columns: Checks, checks: Checks, states: Int) {
+  require is_in_column_order(by_columns, checks), column_order_needs_at_least(checks, states)
 
   claim every widths: List<Size> {
-    if own.has_widths(widths) { states <= states_in(widths) }
+    if by_columns.has_widths(widths) { states <= states_in(widths) }
   }
 }
