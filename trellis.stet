@@ -231,31 +231,29 @@ pub spec fn Plan.is_of(self, code: Code) -> Bool {
     and every word: List<u8> { @is_codeword(word) == code.is_codeword(word) }
 }
 
+// The two have the same order, widths and number of checks, which decide the states and the memory.
+spec fn Plan.is_like(self, other: Plan) -> Bool {
+  order_of(@checks.columns) == order_of(other.checks.columns)
+    and @widths == other.widths
+    and @checks.rows.size == other.checks.rows.size
+}
+
 // Chooses a bit order, and measures its trellis. The memory that this takes depends only on the
 // size of the matrix.
 pub fn Code.plan(self, options: Options = Options {}) -> Plan fails TooManyStates {
+  // The code is judged by the better of the columns' order and the one that's found in all of the
+  // caller's tries.
   spec in_column_order = sizes.states_in(@checks.widths())
   spec in_found_order = sizes.states_in(search.narrowest(@checks, options.order_tries).widths())
   spec needed = min(in_column_order, in_found_order)
-
-  // The code is judged by the best order that's found in all of the caller's tries.
   claim succeeds == (needed <= options.max_states)
   claim if succeeds { result.states == needed }
-  claim if fails refusal { refusal.needed.value() == needed }
-
-  claim if succeeds {
-    result.states <= options.max_states and result.states <= in_column_order
-  }
-
-  claim terminates
-  claim if in_column_order <= options.max_states { succeeds }
   claim if fails refusal {
-    refusal.max_states == options.max_states
-      and options.max_states < refusal.needed.value() <= in_column_order
+    refusal.needed.value() == needed and refusal.max_states == options.max_states
   }
 
-  claim if succeeds { result.is_of(self) }
-  claim if succeeds { identical(result.encoder, @encoder) }
+  claim if succeeds { result.is_of(self) and identical(result.encoder, @encoder) }
+  claim terminates
 
   found = search.narrowest(@checks, options.order_tries)
   @plan_in(choice.narrower(@checks, found), options.max_states)
@@ -266,94 +264,49 @@ pub fn Code.plan(self, options: Options = Options {}) -> Plan fails TooManyState
 pub fn Code.plan_from(self, order: [Int], options: Options = Options {}) -> Plan
     fails OrderError | TooManyStates {
   spec is_order = is_permutation(order, range_list(0, @checks.columns.size))
-  spec in_column_order = sizes.states_in(@checks.widths())
-  claim terminates
   claim (fails OrderError(_)) == not is_order
   claim if fails OrderError(error) { error.is_for(order, @checks.columns.size) }
 
-  // The code is judged by the best of this order, the one that's found and that of the columns.
+  // The code is judged by the best of this order, the one that's found and that of the columns. In
+  // a tie, the plan takes the earliest of those.
   claim if is_order {
-    start = @checks.in_order(order)
-    in_given_order = sizes.states_in(start.widths())
-    in_found_order = sizes.states_in(search.narrowest(start, options.order_tries).widths())
-    needed = min(min(in_given_order, in_found_order), in_column_order)
+    given = @checks.in_order(order)
+    found = search.narrowest(given, options.order_tries)
+    in_given_order = sizes.states_in(given.widths())
+    in_found_order = sizes.states_in(found.widths())
+    needed = min(min(in_given_order, in_found_order), sizes.states_in(@checks.widths()))
+    best = if in_given_order == needed {
+      given
+    } else if in_found_order == needed {
+      found
+    } else {
+      @checks
+    }
+
     succeeds == (needed <= options.max_states)
-      and (if succeeds { result.states == needed })
+      and (if succeeds { result.states == needed and identical(result.checks, best) })
       and if fails TooManyStates(refusal) {
         refusal.needed.value() == needed and refusal.max_states == options.max_states
       }
   }
 
-  // Giving an order never makes things worse than the order of the columns does.
-  claim if is_order and in_column_order <= options.max_states { succeeds }
-  claim if succeeds { result.states <= in_column_order }
-
-  // The plan leaves this order only for one with fewer states.
-  claim if succeeds and is_order {
-    in_given_order = sizes.states_in(@checks.in_order(order).widths())
-    result.states <= in_given_order
-      and (order_of(result.checks.columns) == order or result.states < in_given_order)
-  }
-
-  // It takes the order of the columns just if that beats the one that's reached, and not in a tie.
-  claim if succeeds and is_order {
-    start = @checks.in_order(order)
-    found = search.narrowest(start, options.order_tries)
-    (in_given_order, in_found_order) =
-      (sizes.states_in(start.widths()), sizes.states_in(found.widths()))
-    if in_column_order < min(in_given_order, in_found_order) {
-      identical(result.checks, @checks)
-    } else {
-      identical(result.checks, if in_found_order < in_given_order { found } else { start })
-    }
-  }
-
-  claim if succeeds and options.order_tries == 0 {
-    order_of(result.checks.columns) == order
-      or order_of(result.checks.columns) == order_of(@checks.columns)
-  }
-
-  claim if succeeds { result.is_of(self) }
-  claim if succeeds { identical(result.encoder, @encoder) }
-
-  // However many tries are spent from a plan's order, they never do worse than that plan.
+  // An earlier plan's order never does worse than that plan, and with no tries gives it again.
   claim every saved: Plan {
     if saved.is_of(self) and order_of(saved.checks.columns) == order {
       (if saved.states <= options.max_states { succeeds })
-        and if succeeds { result.states <= saved.states }
+        and if succeeds {
+          result.states <= saved.states and if options.order_tries == 0 { result.is_like(saved) }
+        }
     }
   }
 
-  // With no tries, any plan of this code comes back from its order.
-  claim if options.order_tries == 0 {
-    every saved: Plan {
-      if saved.is_of(self) and order_of(saved.checks.columns) == order {
-        succeeds == (saved.states <= options.max_states)
-          and if succeeds {
-            order_of(result.checks.columns) == order
-              and result.widths == saved.widths
-              and result.checks.rows.size == saved.checks.rows.size
-          }
-      }
-    }
-  }
+  claim if succeeds { result.is_of(self) and identical(result.encoder, @encoder) }
+  claim terminates
 
   orders.validate(order, @length())
-  start = @checks.in_order(order)
-  prove every saved: Plan {
-    if saved.is_of(self) and order_of(saved.checks.columns) == order {
-      start.rows.size == saved.checks.rows.size and every widths: List<Size> {
-        (if start.has_widths(widths) { widths == saved.widths })
-          and if @checks.has_widths(widths) { saved.states <= sizes.states_in(widths) }
-      }
-    }
-  } by {
-    choice.column_order_has_no_fewer(@checks, saved.checks, saved.states)
-    choice.the_order_decides_the_widths(start, saved.checks, saved.widths)
-  }
-
-  found = search.narrowest(start, options.order_tries)
-  reached = choice.narrower(start, found)
+  given = @checks.in_order(order)
+  proof orders_bring_plans_back(self, given)
+  reached = choice.narrower(given, search.narrowest(given, options.order_tries))
   @plan_in(choice.narrower(reached, @checks), options.max_states)
 }
 
