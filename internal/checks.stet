@@ -260,7 +260,8 @@ pub fn Checks.dimension(self) -> Size {
   @columns.size - @rows.size
 }
 
-// Whether a word with ones at just these bits has an even number of them in every check.
+// Whether a word with ones at just these bits has an even number of them in every check. This is
+// for `Code.has`, which would be slower on short codes and on sparse words with a `PackedWord`.
 pub fn Checks.are_met_by(self, ones: BitSet) -> Bool {
   @rows.all(check => check.bits.count_shared(ones) % 2 == 0)
 }

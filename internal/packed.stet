@@ -43,8 +43,8 @@ pub inline fn PackedWord.add(edit self, at: Size, bit: u8) {
   @word = proof_only(@word.with_item_at(at, @word[at] ^ bit))
 }
 
-// Returns 0 if the word meets the check, and 1 if it doesn't. `BitSet.count_shared` would give
-// this too, but no proof can know what that returns.
+// Returns 0 if the word meets the check, and 1 if it doesn't. `Checks.are_met_by` gets that from
+// `BitSet.count_shared`, but encoding is proved, and no proof can know what that returns.
 pub inline fn PackedWord.parity(self, check: BitSet) -> u8 {
   claim result == if meets(@word, check) { 0 } else { 1 }
 

@@ -93,14 +93,18 @@ pub spec fn flipped(word: [u8], at: Size) -> [u8] {
   }
 }
 
-// Changes the parity bits so that the word meets every check.
+// Changes the parity bits so that the word meets every check. There are two ways to test a check,
+// and each is several times as fast as the other on some words. Looking up the word's ones suits a
+// word that has few, as a generator's rows often do, and going through limbs suits any other.
 pub fn fill_in(parities: [Parity], edit word: [u8]) {
   proved require can_fill_in(parities, word.size) and is_word(word, word.size)
   claim word == filled_in(parities, old word) and is_completion(word, old word, parities)
 
   proof filling_in_meets_all(parities, word)
-  start = fill_in_while_sparse(parities, edit word)
+  var start: Size = 0
+  if take few_ones_in(word) is some(ones) { start = fill_in_by_lookups(parities, ones, edit word) }
   if start == parities.size { return }
+
   var packed = PackedWord.new(word)
   for done in start..parities.size {
     invariant word == filled_in(parities[..done], old word) and packed.word == word
@@ -112,38 +116,46 @@ pub fn fill_in(parities: [Parity], edit word: [u8]) {
   }
 }
 
-// While a word has only a few ones, as a generator's rows often do, it's quicker to look each of
-// them up in a check than to go through the check's limbs. Returns how many checks that met.
-fn fill_in_while_sparse(parities: [Parity], edit word: [u8]) -> Size {
-  proved require can_fill_in(parities, word.size) and is_word(word, word.size)
-  claim result <= parities.size and word == filled_in(parities[..result], old word)
-  claim is_word(word, word.size)
+// Lookups and limbs take about as long at this many ones.
+fn most_lookups(length: Size) -> Size { 4 + length / 256 }
 
-  // The two ways take about as long at this many ones.
-  few = 4 + word.size / 256
+// Returns where the word's ones are, or none if it has too many to look up.
+inline fn few_ones_in(word: [u8]) -> List<Size>? {
+  claim if result is some(ones) { stand_for(ones, word) }
+
   var ones = List<Size>()
   for at, bit in word {
-    invariant every parity in parities {
-      is_odd_at(parity.check, ones) == is_odd(parity.check, word, range_list(0, at))
+    invariant every check: BitSet {
+      has_odd_count(check, ones) == is_odd(check, word, range_list(0, at))
     }
 
     if bit == 1 {
-      if ones.size == few { return 0 }
+      if ones.size == most_lookups(word.size) { return none }
       ones.push(at)
     }
   }
 
+  ones
+}
+
+// Fills in the parities from the first, and stops early if the word would gain too many ones.
+// Returns how many of them it finished.
+inline fn fill_in_by_lookups(parities: [Parity], take ones: List<Size>, edit word: [u8]) -> Size {
+  proved require can_fill_in(parities, word.size) and is_word(word, word.size)
+  proved require stand_for(ones, word)
+  claim result <= parities.size and word == filled_in(parities[..result], old word)
+  claim is_word(word, word.size)
+
   for done, parity in parities {
     invariant word == filled_in(parities[..done], old word) and is_word(word, word.size)
-    invariant every each in parities { is_odd_at(each.check, ones) != meets(word, each.check) }
+    invariant stand_for(ones, word)
 
     if ones.count(at => parity.check.has(at)) % 2 == 1 {
-      if ones.size == few { return done }
-      prove every each in parities {
-        meets(flipped(word, parity.bit), each.check)
-          == (meets(word, each.check) != each.check.has(parity.bit))
+      if ones.size == most_lookups(word.size) { return done }
+      prove every check: BitSet {
+        meets(flipped(word, parity.bit), check) == (meets(word, check) != check.has(parity.bit))
       } by {
-        flips_change_parity(word, parity.bit, each.check)
+        flips_change_parity(word, parity.bit, check)
       }
 
       word[parity.bit] = 1 - word[parity.bit]
@@ -154,4 +166,12 @@ fn fill_in_while_sparse(parities: [Parity], edit word: [u8]) -> Size {
   parities.size
 }
 
-spec fn is_odd_at(check: BitSet, ones: [Size]) -> Bool { ones.count(at => check.has(at)) % 2 == 1 }
+// Looking these positions up in any check tells whether the word meets it. A bit that was set and
+// then cleared is listed twice.
+spec fn stand_for(ones: [Size], word: [u8]) -> Bool {
+  every check: BitSet { has_odd_count(check, ones) != meets(word, check) }
+}
+
+spec fn has_odd_count(check: BitSet, ones: [Size]) -> Bool {
+  ones.count(at => check.has(at)) % 2 == 1
+}
