@@ -61,12 +61,17 @@ pub fn starting_with(columns: [Int], length: Size) -> List<Int> {
   claim is_permutation(result, range_list(0, length))
   claim columns.size <= length and result[..columns.size] == columns
 
-  var order = copy columns, listed = BitSet.new()
-  for column in columns { listed.add(column) }
-  for bit in 0..length {
-    invariant lists_once(order, listed, length) and every earlier in 0..bit { listed.has(earlier) }
+  var is_listed = List.filled(length, false)
+  for column in columns { is_listed[column] = true }
 
-    if listed.add(bit) { order.push(bit) }
+  var order = List<Int>()
+  order.reserve(length)
+  order.extend(columns)
+  for bit in 0..length {
+    invariant order.all_distinct(each => each) and every each in order { 0 <= each < length }
+    invariant every each in 0..length { order.has(each) == (is_listed[each] or each < bit) }
+
+    if not is_listed[bit] { order.push(bit) }
   }
 
   proof orders_list_each_bit_once(order, length)

@@ -28,9 +28,3 @@ proof fn distinct_items_count_once(items: [Int], item: Int) {
 
   claim items.count_of(item) == Int(items.has(item))
 }
-
-spec fn lists_once(order: [Int], listed: BitSet, length: Int) -> Bool {
-  order.all_distinct(bit => bit)
-    and (every bit in order { 0 <= bit < length })
-    and every bit: Int { listed.has(bit) == order.has(bit) }
-}
