@@ -30,7 +30,6 @@ pub fn first_bad_entry(columns: [Int], length: Size) -> BadEntry? {
   var listed = BitSet.new()
   for at, column in columns {
     invariant every bit: Int { listed.has(bit) == columns[..at].has(bit) }
-    invariant every earlier in 0..at { is_new(columns, earlier, length) }
 
     if not 0 <= column < length { return BadEntry { at, column, fault: :outside } }
     if not listed.add(column) { return BadEntry { at, column, fault: :repeated } }

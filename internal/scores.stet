@@ -26,6 +26,8 @@ pub inline fn score_of_zeros(confidences: [i32]) -> Int? {
   var magnitude = 0, sum = 0
   for at, confidence in confidences {
     invariant magnitude == total_magnitude(confidences[..at]) and sum == confidences[..at].sum()
+
+    // Neither total can overflow, since there are fewer than 2^32 confidences.
     invariant sum.abs() <= magnitude <= at * (1 << 31)
 
     magnitude += confidence.abs()

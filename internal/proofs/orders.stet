@@ -12,7 +12,6 @@ pub proof fn orders_list_each_bit_once(order: [Int], length: Int) {
       order.count_of(bit) == range_list(0, length).count_of(bit)
     } by {
       prove range_list(0, length)[bit] == bit
-      distinct_items_count_once(order, bit)
     }
   }
 }
@@ -21,10 +20,4 @@ pub spec fn lists_each_bit_once(order: [Int], length: Int) -> Bool {
   order.all_distinct(bit => bit)
     and (every bit in order { 0 <= bit < length })
     and every bit in 0..length { order.has(bit) }
-}
-
-proof fn distinct_items_count_once(items: [Int], item: Int) {
-  require items.all_distinct(each => each)
-
-  claim items.count_of(item) == Int(items.has(item))
 }
