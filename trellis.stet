@@ -1,6 +1,8 @@
 // Exact soft decoding, and counts of codewords by weight, for any short binary linear code.
 //
-// A word is a list of bytes that are each 0 or 1, in the order of the matrix's columns.
+// A `Code` encodes messages and makes a `Plan`, which builds the `Trellis` that decodes and counts.
+// Their calls come in that order below. A word is a list of bytes that are each 0 or 1, in the
+// order of the matrix's columns.
 
 pub module
 
@@ -24,6 +26,7 @@ import ./internal/viterbi { CostTable }
 import ./internal/weights
 import ./internal/words { all_words, is_word, meets_matrix, meets_row, score_of, weight_of }
 
+// The ways that a call can fail, which internal/errors.stet describes.
 pub type MatrixError = errors.MatrixError
 pub type DependentRow = errors.DependentRow
 pub type PositionError = errors.PositionError
