@@ -18,7 +18,10 @@
 ## Other rules
 - The same code and confidences always give the same answer in plans that have the same order, but another order may break a tie another way.
 - The search for an order has a fixed seed. It runs before `max_states` is applied, so that limit never changes which order is found.
+- A plan's memory figures leave out what grows only with the matrix, such as the results. A trellis whose count was refused still decodes, and counts with a high enough limit.
+- A code that's made from checks takes its message positions from the left, passing over each bit that's fixed by those already taken.
 - An order or a list of message positions is refused for its size before any of its entries is. A negative entry is outside the word.
+- A generator is refused for being malformed before it's refused for a dependent row. A message or a word is refused for its length before its values, and confidences for their number before their total.
 - A matrix needs at least one row and one column. For a code with no checks, give a row of zeros. A generator needs a row too, so a code of dimension 0 can only be made from checks.
 - In a matrix's text, a line ends at LF, CR or a form feed. Only spaces and tabs may come between a row's bits, and a byte order mark at the start is skipped.
 - Errors count a matrix's rows and columns from 1, leaving out blank lines and spaces. Layers, states, the columns in an order and in its refusal, message positions and the place of a value that isn't a bit in a message or a word count from 0.
