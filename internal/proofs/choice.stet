@@ -4,8 +4,10 @@
 part of choice
 
 // Check i has its last bit in this order at `ends[i]`, and no other check has its last bit there.
+// The order is no longer than a real list can be, since `have_same_words` speaks only of those.
 spec fn are_ends(rows: [Check], order: [Int], ends: [Int]) -> Bool {
-  lists_each_bit_once(order, order.size)
+  order.size <= 1 << 48
+    and lists_each_bit_once(order, order.size)
     and ends.size == rows.size
     and ends.all_distinct(end => end)
     and every index, check in rows { is_last(check.bits, order, ends[index]) }
